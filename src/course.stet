@@ -1,0 +1,33 @@
+// A score course: its places, what the controls are worth, and how long each leg takes.
+
+pub const max_controls = 18
+pub const max_places = max_controls + 2
+
+// The spec sets no limit on times or points. This one is far beyond any race, and keeps every total
+// exact in 64 bits.
+pub const max_number = 999_999_999
+
+pub type Seconds = Int where 0 <= it <= max_number
+pub type Points = Int where 0 <= it <= max_number
+
+// Places are numbered from 0. The controls come first, and then the start and the finish, which may
+// be one place.
+pub data Course {
+  names: List<Text>,     // of every place
+  values: List<Points>,  // of the controls alone
+  start: Int,
+  finish: Int,
+  limit: Seconds,
+  penalty_per_minute: Points,
+  legs: List<List<Seconds>>,  // legs[a][b] is the time from a to b
+}
+  where values.size <= max_controls,
+    names.size <= max_places,
+    values.size <= start < names.size,
+    values.size <= finish < names.size,
+    legs.size == names.size,
+    every row in legs { row.size == names.size }
+
+pub fn Course.is_place(self, place: Int) -> Bool { 0 <= place < @names.size }
+
+pub fn Course.is_control(self, place: Int) -> Bool { 0 <= place < @values.size }

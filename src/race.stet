@@ -1,0 +1,72 @@
+// The rules of the race, as definitions for claims to use. None of this is built into the program.
+//
+// A route is the list of places where the runner arrives, in order, so it leaves out the place that
+// it sets off from. It may hold any place any number of times.
+import ./course { Course }
+
+pub spec fn end_of(origin: Int, stops: [Int]) -> Int { stops.last() else origin }
+
+pub spec fn are_places(course: Course, stops: [Int]) -> Bool {
+  every stop in stops { 0 <= stop < course.names.size }
+}
+
+pub spec fn leads(course: Course, origin: Int, stops: [Int], destination: Int) -> Bool {
+  are_places(course, stops) and end_of(origin, stops) == destination
+}
+
+pub spec fn is_route(course: Course, stops: [Int]) -> Bool {
+  leads(course, course.start, stops, course.finish)
+}
+
+pub spec fn leg_time(course: Course, origin: Int, destination: Int) -> Int {
+  claim result >= 0
+
+  if 0 <= origin < course.names.size and 0 <= destination < course.names.size {
+    course.legs[origin][destination]
+  } else {
+    0
+  }
+}
+
+pub spec fn running_time(course: Course, origin: Int, stops: [Int]) -> Int {
+  claim result >= 0
+
+  last = stops.last() else return 0
+  earlier = stops[..stops.size - 1]
+  running_time(course, origin, earlier) + leg_time(course, end_of(origin, earlier), last)
+}
+
+pub spec fn finish_time(course: Course, stops: [Int]) -> Int {
+  running_time(course, course.start, stops)
+}
+
+// The sum is over the controls and not over the stops, so no control can count twice.
+pub spec fn points_of(course: Course, stops: [Int]) -> Int {
+  range_list(0, course.values.size).sum(control => {
+    if stops.has(control) { course.values[control] } else { 0 }
+  })
+}
+
+pub spec fn penalty_at(course: Course, seconds: Int) -> Int {
+  if seconds <= course.limit { return 0 }
+  (seconds - course.limit).ceil_div(60) * course.penalty_per_minute
+}
+
+pub spec fn net_score(course: Course, stops: [Int]) -> Int {
+  points_of(course, stops) - penalty_at(course, finish_time(course, stops))
+}
+
+pub proof fn one_more_stop(course: Course, stops: [Int], place: Int) {
+  spec is_new_control = 0 <= place < course.values.size and not stops.has(place)
+  claim points_of(course, stops + [place])
+    == points_of(course, stops) + if is_new_control { course.values[place] } else { 0 }
+
+  if is_new_control {
+    sum_differs_at(
+      range_list(0, course.values.size),
+      place,
+      control => if (stops + [place]).has(control) { course.values[control] } else { 0 },
+      control => if stops.has(control) { course.values[control] } else { 0 },
+    )
+  }
+}
