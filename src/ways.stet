@@ -1,0 +1,91 @@
+// Finds the quickest way from each place to each other. It isn't always the direct leg: a detour
+// past a third place may avoid a cliff.
+import ./course { Course, Seconds }
+import ./race { leads, leg_time, running_time }
+
+pub data Way { stops: List<Int>, seconds: Seconds }
+
+pub spec fn is_way(course: Course, origin: Int, destination: Int, way: Way) -> Bool {
+  leads(course, origin, way.stops, destination)
+    and way.seconds == running_time(course, origin, way.stops)
+}
+
+// There's a way to each place, and going by way of another place wouldn't be quicker.
+pub spec fn are_quickest_from(course: Course, origin: Int, ways: [Way]) -> Bool {
+  ways.size == course.names.size
+    and 0 <= origin < ways.size
+    and ways[origin].seconds == 0
+    and every place, way in ways { is_way(course, origin, place, way) }
+    and every via in 0..ways.size {
+      every place in 0..ways.size {
+        ways[place].seconds <= ways[via].seconds + leg_time(course, via, place)
+      }
+    }
+}
+
+pub spec fn are_quickest(course: Course, ways: [List<Way>]) -> Bool {
+  ways.size == course.names.size
+    and every origin, row in ways { are_quickest_from(course, origin, row) }
+}
+
+// `result[a][b]` is the quickest way from a to b.
+pub fn quickest_ways(course: Course) -> List<List<Way>> {
+  claim are_quickest(course, result)
+
+  List.filled_by(course.names.size, origin => quickest_from(course, origin))
+}
+
+// This is Bellman and Ford's method. It begins with the direct legs, and only gives one up for a
+// detour that's strictly quicker. No quickest way visits a place twice, so it takes at most one
+// round for each place.
+fn quickest_from(course: Course, origin: Int) -> List<Way> {
+  require course.is_place(origin)
+  claim are_quickest_from(course, origin, result)
+
+  var ways = List.filled_by(course.names.size, place => direct_way(course, origin, place))
+  while take_shortcuts(course, origin, edit ways) {
+    invariant are_ways_from(course, origin, ways)
+  }
+
+  ways
+}
+
+spec fn are_ways_from(course: Course, origin: Int, ways: [Way]) -> Bool {
+  ways.size == course.names.size
+    and 0 <= origin < ways.size
+    and ways[origin].seconds == 0
+    and every place, way in ways { is_way(course, origin, place, way) }
+}
+
+fn direct_way(course: Course, origin: Int, place: Int) -> Way {
+  require course.is_place(origin), course.is_place(place)
+  claim is_way(course, origin, place, result)
+  claim if place == origin { result.seconds == 0 }
+
+  if place == origin { return Way { stops: [], seconds: 0 } }
+  Way { stops: [place], seconds: course.legs[origin][place] }
+}
+
+// Tries each leg as the last one of a way. Returns whether any way became quicker.
+fn take_shortcuts(course: Course, origin: Int, edit ways: List<Way>) -> Bool {
+  proved require are_ways_from(course, origin, ways)
+  claim are_ways_from(course, origin, ways)
+  claim if not result { are_quickest_from(course, origin, ways) }
+
+  var has_improved = false
+  for via in 0..course.names.size {
+    invariant are_ways_from(course, origin, ways)
+
+    for place in 0..course.names.size {
+      invariant are_ways_from(course, origin, ways)
+
+      seconds = ways[via].seconds + course.legs[via][place]
+      if seconds < ways[place].seconds {
+        ways[place] = Way { stops: ways[via].stops + [place], seconds }
+        has_improved = true
+      }
+    }
+  }
+
+  has_improved
+}
