@@ -1,0 +1,24 @@
+// A set of controls is a number, whose bit c is 1 if it has control c. So the sets of n controls
+// are the numbers below 2^n, and each comes after all of its subsets.
+import ./course { Course, max_controls }
+
+pub type ControlSet = Int where 0 <= it < 1 << max_controls
+pub type Control = Int where 0 <= it < max_controls
+
+pub fn set_count(course: Course) -> Int { 1 << course.values.size }
+
+pub fn has(set: ControlSet, control: Control) -> Bool { ((set >> control) & 1) == 1 }
+
+pub fn without(set: ControlSet, control: Control) -> ControlSet { set & ~(1 << control) }
+
+pub fn total_value(course: Course, set: ControlSet) -> Int {
+  var total = 0
+  for control, value in course.values {
+    if has(set, control) { total += value }
+  }
+
+  total
+}
+
+expect has(0b101, 2) and not has(0b101, 1)
+expect without(0b101, 2) == 0b001
