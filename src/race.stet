@@ -70,3 +70,13 @@ pub proof fn one_more_stop(course: Course, stops: [Int], place: Int) {
     )
   }
 }
+
+// Running one way and then another takes the time of both.
+pub proof fn times_add_up(course: Course, origin: Int, first: [Int], second: [Int]) {
+  claim running_time(course, origin, first + second)
+    == running_time(course, origin, first) + running_time(course, end_of(origin, first), second)
+
+  if second.size > 0 {
+    times_add_up(course, origin, first, second[..second.size - 1])
+  }
+}
