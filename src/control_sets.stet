@@ -1,6 +1,7 @@
 // A set of controls is a number, whose bit c is 1 if it has control c. So the sets of n controls
 // are the numbers below 2^n, and each comes after all of its subsets.
 import ./course { Course, max_controls }
+import ./race { points_of }
 
 pub type ControlSet = Int where 0 <= it < 1 << max_controls
 pub type Control = Int where 0 <= it < max_controls
@@ -36,13 +37,45 @@ pub proof fn has_a_control(course: Course, set: ControlSet) {
   claim any control in 0..course.values.size { has(set, control) }
 }
 
+pub spec fn value_of(course: Course, set: ControlSet) -> Int {
+  range_list(0, course.values.size)
+    .sum(control => if has(set, control) { course.values[control] } else { 0 })
+}
+
 pub fn total_value(course: Course, set: ControlSet) -> Int {
+  claim result == value_of(course, set)
+
   var total = 0
   for control, value in course.values {
+    invariant total
+      == range_list(0, control).sum(c => if has(set, c) { course.values[c] } else { 0 })
+
     if has(set, control) { total += value }
   }
 
   total
+}
+
+// The set of those of the first `count` controls that are among the stops.
+pub spec fn visited_by(stops: [Int], count: Int) -> ControlSet {
+  require 0 <= count <= max_controls
+  claim result < 1 << count
+  claim every control in 0..max_controls {
+    has(result, control) == (control < count and stops.has(control))
+  }
+
+  if count == 0 { return 0 }
+  lower = visited_by(stops, count - 1)
+  if stops.has(count - 1) { lower | (1 << (count - 1)) } else { lower }
+}
+
+pub proof fn scores_at_least(course: Course, stops: [Int], set: ControlSet) {
+  require visits_all(stops, set)
+  claim points_of(course, stops) >= value_of(course, set)
+}
+
+pub proof fn scores_what_it_visits(course: Course, stops: [Int]) {
+  claim points_of(course, stops) == value_of(course, visited_by(stops, course.values.size))
 }
 
 expect has(0b101, 2) and not has(0b101, 1)

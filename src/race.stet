@@ -56,6 +56,18 @@ pub spec fn net_score(course: Course, stops: [Int]) -> Int {
   points_of(course, stops) - penalty_at(course, finish_time(course, stops))
 }
 
+// The other route doesn't score more, and if it scores the same it isn't quicker.
+pub spec fn is_as_good(course: Course, stops: [Int], other: [Int]) -> Bool {
+  net_score(course, stops) > net_score(course, other)
+    or (net_score(course, stops) == net_score(course, other)
+      and finish_time(course, stops) <= finish_time(course, other))
+}
+
+pub proof fn later_is_never_cheaper(course: Course, sooner: Int, later: Int) {
+  require sooner <= later
+  claim penalty_at(course, sooner) <= penalty_at(course, later)
+}
+
 pub proof fn one_more_stop(course: Course, stops: [Int], place: Int) {
   spec is_new_control = 0 <= place < course.values.size and not stops.has(place)
   claim points_of(course, stops + [place])
