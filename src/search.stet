@@ -13,6 +13,9 @@ pub fn best_route(course: Course) -> List<Int> {
     if is_route(course, other) { is_as_good(course, result, other) }
   }
 
+  claim terminates
+  claim never panics except ["deep recursion"]
+
   times = Timetable.new(course)
   set = best_set(times)
   route = times.route(set)

@@ -171,6 +171,8 @@ fn Timetable.route_to(self, set: ControlSet, place: Int) -> List<Int> {
   require set < set_count(@course), @course.is_place(place)
   claim leads(@course, @course.start, result, place) and visits_all(result, set)
   claim finish_time(@course, result) == @rows[set][place]
+  claim terminates
+  decreases set
 
   prove is_row(@course, @ways, @rows[..set], @rows[set])
   if set == 0 { return @ways[@course.start][place].stops }

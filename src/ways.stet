@@ -45,6 +45,7 @@ fn quickest_from(course: Course, origin: Int) -> List<Way> {
   var ways = List.filled_by(course.names.size, place => direct_way(course, origin, place))
   while take_shortcuts(course, origin, edit ways) {
     invariant are_ways_from(course, origin, ways)
+    decreases total_time(ways)
   }
 
   ways
@@ -56,6 +57,8 @@ spec fn are_ways_from(course: Course, origin: Int, ways: [Way]) -> Bool {
     and ways[origin].seconds == 0
     and every place, way in ways { is_way(course, origin, place, way) }
 }
+
+spec fn total_time(ways: [Way]) -> Int { ways.sum(way => way.seconds) }
 
 fn direct_way(course: Course, origin: Int, place: Int) -> Way {
   require course.is_place(origin), course.is_place(place)
@@ -70,14 +73,17 @@ fn direct_way(course: Course, origin: Int, place: Int) -> Way {
 fn take_shortcuts(course: Course, origin: Int, edit ways: List<Way>) -> Bool {
   proved require are_ways_from(course, origin, ways)
   claim are_ways_from(course, origin, ways)
+  claim if result { total_time(ways) < total_time(old ways) }
   claim if not result { are_quickest_from(course, origin, ways) }
 
   var has_improved = false
   for via in 0..course.names.size {
     invariant are_ways_from(course, origin, ways)
+    invariant total_time(ways) + Int(has_improved) <= total_time(old ways)
 
     for place in 0..course.names.size {
       invariant are_ways_from(course, origin, ways)
+      invariant total_time(ways) + Int(has_improved) <= total_time(old ways)
 
       seconds = ways[via].seconds + course.legs[via][place]
       if seconds < ways[place].seconds {
