@@ -1,0 +1,95 @@
+const hill = """
+  limit 10:00
+  penalty 3
+  start S
+  finish F
+  control top 30
+  to S top F
+  from S - 6:00 1:00
+  from top 2:00 - 2:30
+  from F 1:10 6:30 0:00
+  """
+
+fn hill_course() -> Course {
+  Course {
+    names: ["top", "S", "F"],
+    values: [30],
+    start: 1,
+    finish: 2,
+    limit: 600,
+    penalty_per_minute: 3,
+    legs: [[0, 120, 150], [360, 0, 60], [390, 70, 0]],
+  }
+}
+
+test "a row holds the times from its place" { expect parse(hill) == hill_course() }
+
+test "lines may be in any order" {
+  expect parse(hill.lines().reversed().join("\n")) == hill_course()
+}
+
+test "comments, blank lines, tabs, CR LF and a byte-order mark make no difference" {
+  text = "\u{feff}" + hill.replace(" ", " \t").replace("\n", each("\r\n\r\n", " # from S\n#\n"))
+  expect parse(text) == hill_course()
+}
+
+test "the start may be the finish, and there needn't be controls" {
+  course = parse("limit 1:00\npenalty 0\nstart A\nfinish A\nto A\nfrom A -")
+  expect (course.names.size, course.values.size, course.start, course.finish) == (1, 0, 0, 0)
+}
+
+// What's said about the hill's file once some of its text is replaced.
+fn mistake_after(before: Str, after: Str) -> Text {
+  _ = parse(hill.replace(before, after)) catch mistake {
+    return if mistake.line_number is some(n) { "{n}: {mistake.message}" } else { mistake.message }
+  }
+
+  "accepted"
+}
+
+test "mistakes in the settings are refused" {
+  expect mistake_after("limit", "limt")
+    == "1: 'limt' isn't one of: limit, penalty, start, finish, control, to, from"
+  expect mistake_after("limit 10:00", "") == "there's no line 'limit TIME'"
+  expect mistake_after("10:00", "10 minutes") == "1: expected 'limit TIME'"
+  expect mistake_after("10:00", "10")
+    == "1: '10' isn't a time such as 4:05 or 1:30:00, up to 277777:46:39"
+  expect mistake_after("penalty 3", "penalty -3")
+    == "2: '-3' isn't a whole number of points from 0 to 999999999"
+  expect mistake_after("finish F", "finish F\nstart F") == "5: this is a second 'start' line"
+}
+
+test "mistakes in the controls are refused" {
+  expect mistake_after("top 30", "top") == "5: expected 'control NAME POINTS'"
+  expect mistake_after("top 30", "top 1000000000")
+    == "5: '1000000000' isn't a whole number of points from 0 to 999999999"
+  name = each("top", "S", "F")
+  expect mistake_after("top 30", "top 30\ncontrol {name} 5")
+    == "6: another place is called '{name}'"
+  many = List.filled_by(19, n => "control c{n} 1").join("\n")
+  expect mistake_after("control top 30", many) == "23: a course can have at most 18 controls"
+}
+
+test "mistakes in the table are refused" {
+  expect mistake_after("to S top F", "to S top") == "6: there's no column for 'F'"
+  expect mistake_after("to S top F", "to S top F S") == "6: there are two columns for 'S'"
+  expect mistake_after("to S top F", "to S top F G")
+    == "6: 'G' isn't the start, the finish or a control"
+  expect mistake_after("from F", "from G") == "9: 'G' isn't the start, the finish or a control"
+  expect mistake_after("from F", "from S") == "9: this is a second row for 'S'"
+  expect mistake_after("from F", "# from F") == "there's no 'from' line for 'F'"
+  expect mistake_after("from F", "from # F") == "9: expected 'from NAME TIME TIME ...'"
+  expect mistake_after(" 2:30", "") == "8: expected 3 times, but found 2"
+  expect mistake_after("2:30", "2:30 1:00") == "8: expected 3 times, but found 4"
+  expect mistake_after("2:30", "-")
+    == "8: '-' isn't a time such as 4:05 or 1:30:00, up to 277777:46:39"
+  expect mistake_after("2:00 -", "2:00 0:01")
+    == "8: the time from 'top' to itself has to be - or 0:00"
+}
+
+test "a damaged file is read or refused, and never panics" (position: u16, new_byte: u8?) {
+  var bytes = copy hill.bytes
+  index = Int(position) % bytes.size
+  if new_byte is some(byte) { bytes[index] = byte } else { bytes.truncate(index) }
+  _ = parse(bytes.utf8_lossy()) catch _ { return }
+}
