@@ -1,0 +1,52 @@
+#!/bin/sh
+# Runs the built program, $PROGRAM, on courses of eighteen controls whose best result is known.
+set -eu
+
+# Usage: course LIMIT PENALTY VALUE TRAIL OTHER
+# A one-way trail leads from the start, p0, past every control to the finish, p19. Each of its legs
+# takes TRAIL, and every other leg takes OTHER. The file lists the controls in a shuffled order.
+course() {
+  printf 'limit %s\npenalty %s\nstart p0\nfinish p19\n' "$1" "$2"
+  for i in $(seq 18); do echo "control p$((i * 7 % 19)) $3"; done
+  echo "to $(seq -s ' ' -f 'p%g' 0 19)"
+  for from in $(seq 0 19); do
+    row="from p$from"
+    for to in $(seq 0 19); do
+      case $((to - from)) in
+        0) row="$row -" ;;
+        1) row="$row $4" ;;
+        *) row="$row $5" ;;
+      esac
+    done
+    echo "$row"
+  done
+}
+
+# Each takes well under a second, so the time limit leaves room for a slow machine.
+solve() {
+  course "$@" > in
+  timeout 20 "$PROGRAM" in > printed
+  tr -s ' ' < printed > out
+}
+
+expect_line() {
+  grep -qxF -- "$1" out || { echo "expected '$1', but got: $(cat printed)"; exit 1; }
+}
+
+# The whole trail is one second too long.
+solve 18:59 7 10 1:00 30:00
+[ "$(grep -o '^p[0-9]*' out)" = "$(seq -f 'p%g' 0 19)" ]
+expect_line 'Time 19:00 limit 18:59'
+expect_line 'Net score 173'
+
+# Lateness is dear, and there's time for eight legs of the trail and one leg off it.
+solve 10:00 100 10 1:00 2:00
+expect_line 'Time 10:00 limit 10:00'
+expect_line 'Net score 80'
+
+# Every number is as large as it may be.
+longest=277777:46:39
+solve 0:00 0 999999999 $longest $longest
+expect_line 'Net score 17999999982'
+solve 0:00 999999999 999999999 $longest $longest
+expect_line 'Net score -16666666983333333'
