@@ -49,7 +49,12 @@ pub fn score(course: Course, stops: [Int]) -> Scorecard {
   claim result.points == result.arrivals.sum(arrival => arrival.points)
   claim result.penalty == penalty_at(course, result.seconds)
   claim result.penalty == result.late_minutes * course.penalty_per_minute
+  claim result.late_minutes == late_minutes(course, result.seconds)
   claim result.net == net_score(course, stops)
+
+  // However often a runner goes round, and however late, they can't get more than the course
+  // offers.
+  claim result.net <= course.values.sum()
 
   var arrivals = List<Arrival>(), here = course.start, seconds = 0, points = 0
   for at, place in stops {
