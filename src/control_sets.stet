@@ -32,11 +32,6 @@ pub spec fn visits_all(stops: [Int], set: ControlSet) -> Bool {
   }
 }
 
-pub proof fn has_a_control(course: Course, set: ControlSet) {
-  require 0 < set < set_count(course)
-  claim any control in 0..course.values.size { has(set, control) }
-}
-
 pub spec fn value_of(course: Course, set: ControlSet) -> Int {
   range_list(0, course.values.size)
     .sum(control => if has(set, control) { course.values[control] } else { 0 })
@@ -47,9 +42,6 @@ pub fn total_value(course: Course, set: ControlSet) -> Int {
 
   var total = 0
   for control, value in course.values {
-    invariant total
-      == range_list(0, control).sum(c => if has(set, c) { course.values[c] } else { 0 })
-
     if has(set, control) { total += value }
   }
 

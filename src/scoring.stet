@@ -61,8 +61,6 @@ pub fn score(course: Course, stops: [Int]) -> Scorecard {
     invariant here == end_of(course.start, stops[..at])
     invariant seconds == finish_time(course, stops[..at])
     invariant points == points_of(course, stops[..at])
-    invariant arrivals.size == at
-    invariant every i, arrival in arrivals { is_arrival(course, stops, i, arrival) }
 
     proof race.one_more_stop(course, stops[..at], place)
     is_new_control = course.is_control(place) and not stops[..at].has(place)

@@ -27,6 +27,8 @@ pub fn best_route(course: Course) -> List<Int> {
     control_sets.scores_what_it_visits(course, other)
     times.is_unbeaten(visited, other)
     race.later_is_never_cheaper(course, times.least_time(visited), finish_time(course, other))
+
+    // The other route is no better than its own set's outcome, which was among those compared.
     prove not outcome(times, visited).beats(outcome(times, set))
   }
 

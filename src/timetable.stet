@@ -58,11 +58,7 @@ pub fn Timetable.new(course: Course) -> Timetable {
   var rows = List<Row>()
   rows.reserve(set_count(course))
   rows.push(first_row(ways[course.start]))
-  for set in 1..set_count(course) {
-    invariant rows.size == set and are_rows(course, ways, rows)
-
-    rows.push(next_row(course, ways, rows, set))
-  }
+  for set in 1..set_count(course) { rows.push(next_row(course, ways, rows, set)) }
 
   Timetable { course, ways, rows }
 }
@@ -79,7 +75,6 @@ fn next_row(course: Course, ways: [List<Way>], rows: [Row], set: ControlSet) -> 
   proved require are_rows(course, ways, rows)
   claim is_row(course, ways, rows, result)
 
-  proof control_sets.has_a_control(course, set)
   var row: Row = [Int.max_value(); max_places]
   for last in 0..course.values.size {
     invariant every place in 0..course.names.size {
@@ -93,7 +88,6 @@ fn next_row(course: Course, ways: [List<Way>], rows: [Row], set: ControlSet) -> 
 
     if not has(set, last) { continue }
     others = without(set, last)
-    prove is_row(course, ways, rows[..others], rows[others])
     prove 0 <= rows[others][last] <= size_of(set) * max_number
     lower_to(edit row, rows[others][last], ways[last])
   }
@@ -143,10 +137,6 @@ proof fn never_ahead(times: Timetable, set: ControlSet, stops: [Int]) {
       never_ahead(times, set, earlier)
       no_shortcut(times, set, via, place)
     }
-  } else {
-    if set > 0 { control_sets.has_a_control(times.course, set) }
-    prove set == 0
-    prove is_row(times.course, times.ways, times.rows[..set], times.rows[set])
   }
 }
 

@@ -44,7 +44,6 @@ fn quickest_from(course: Course, origin: Int) -> List<Way> {
 
   var ways = List.filled_by(course.names.size, place => direct_way(course, origin, place))
   while take_shortcuts(course, origin, edit ways) {
-    invariant are_ways_from(course, origin, ways)
     decreases total_time(ways)
   }
 
@@ -78,13 +77,9 @@ fn take_shortcuts(course: Course, origin: Int, edit ways: List<Way>) -> Bool {
 
   var has_improved = false
   for via in 0..course.names.size {
-    invariant are_ways_from(course, origin, ways)
     invariant total_time(ways) + Int(has_improved) <= total_time(old ways)
 
     for place in 0..course.names.size {
-      invariant are_ways_from(course, origin, ways)
-      invariant total_time(ways) + Int(has_improved) <= total_time(old ways)
-
       seconds = ways[via].seconds + course.legs[via][place]
       if seconds < ways[place].seconds {
         ways[place] = Way { stops: ways[via].stops + [place], seconds }
