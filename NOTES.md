@@ -15,3 +15,11 @@
 5. Finishing on time is free, and every started minute past the limit is charged in full.
 6. A course file with a mistake in it is refused. Nothing in it is guessed or skipped.
 7. A course of eighteen controls is solved while I wait.
+
+## Other rules
+- If routes tie on both score and time, the same file always gives the same one. The search prefers
+  the set of controls that does without those listed later, and a direct leg to an equal detour.
+- The best net score may be negative, when even the quickest way to the finish is late.
+- If the start is the finish and no route nets more than 0, the best route is to stay there.
+- A control that's worth 0 is allowed, and may serve as a waypoint.
+- Only the first mistake that's found in a file is reported.
