@@ -148,7 +148,7 @@ proof fn no_shortcut(times: Timetable, set: ControlSet, via: Int, place: Int) {
   prove is_row(times.course, times.ways, times.rows[..set], times.rows[set])
 }
 
-// A route that takes that time.
+// A route that takes in every control of the set, in the least time.
 pub fn Timetable.route(self, set: ControlSet) -> List<Int> {
   require set < set_count(@course)
   claim is_route(@course, result) and visits_all(result, set)
