@@ -1,3 +1,6 @@
+import random
+import ./sheets { Scale, Sheet, file_of }
+
 const hill = """
   limit 10:00
   penalty 3
@@ -36,6 +39,35 @@ test "comments, blank lines, tabs, CR LF and a byte-order mark make no differenc
 test "the start may be the finish, and there needn't be controls" {
   course = parse("limit 1:00\npenalty 0\nstart A\nfinish A\nto A\nfrom A -")
   expect (course.names.size, course.values.size, course.start, course.finish) == (1, 0, 0, 0)
+}
+
+fn sheet_of(course: Course) -> Sheet {
+  var legs = Map<(Text, Text), Int>()
+  for origin, row in course.legs {
+    for place, seconds in row { legs[(course.names[origin], course.names[place])] = seconds }
+  }
+
+  Sheet {
+    limit: course.limit,
+    penalty: course.penalty_per_minute,
+    start: course.names[course.start],
+    finish: course.names[course.finish],
+    controls: List.filled_by(course.values.size, at => (course.names[at], Int(course.values[at]))),
+    legs,
+  }
+}
+
+test "each time and value lands on its leg or control, however the file is shuffled" (
+  seed: u32,
+  is_loop: Bool,
+  scale: Scale,
+) {
+  var rng = random.new(seed)
+  for control_count in [0, rng.between(1, 17), 18] {
+    sheet = sheets.draw(edit rng, control_count, is_loop, scale)
+    lines = sheet.shuffled_lines(edit rng)
+    expect sheet_of(parse(file_of(edit rng, lines))) == sheet
+  }
 }
 
 // What's said about the hill's file once some of its text is replaced.

@@ -1,0 +1,116 @@
+// Draws courses and writes their files, for the tests of reading and printing.
+import random { Rng }
+
+// A course as its planner sees it. Places go by name, so nothing here depends on how the program
+// numbers them.
+pub data Sheet {
+  limit: Int,
+  penalty: Int,
+  start: Text,
+  finish: Text,
+  controls: List<(Text, Int)>,  // in the order that they're listed
+  legs: Map<(Text, Text), Int>,
+}
+
+pub fn Sheet.places(self) -> List<Text> {
+  var places = @controls.map(((name, _)) => name)
+  places.push(@start)
+  if @finish != @start { places.push(@finish) }
+  places
+}
+
+// Times are multiples of `step`. Coarse ones make for ties, and for finishes just on a minute.
+pub table Scale | step: Int | longest: Int | most_points: Int {
+  coarse        | 30        | 180          | 3
+  fine          | 1         | 5000         | 100
+  huge          | 1         | 999_999_999  | 999_999_999
+}
+
+// Many of these could be mistaken for each other, or for a keyword, a time or a number.
+const names: List<Text> = [
+  "a", "A", "aa", "ab", "Å", "山", "0", "1", "01", "31", "1:00", "-", "to", "from", "start",
+  "finish", "control", "limit", "penalty", "Time", "Place", "run", "old-mill", "St.Olaf's",
+]
+
+pub fn draw(edit rng: Rng, control_count: Size, is_loop: Bool, scale: Scale) -> Sheet {
+  var unused = copy names
+  rng.shuffle(edit unused)
+  var sheet = Sheet {
+    limit: draw_time(edit rng, scale),
+    penalty: rng.between(0, scale.most_points) / rng.between(1, 3).pow(3),
+    start: unused[0],
+    finish: unused[if is_loop { 0 } else { 1 }],
+    controls: [],
+    legs: Map(),
+  }
+
+  for name in unused[2..2 + control_count] {
+    sheet.controls.push((name, rng.between(0, scale.most_points)))
+  }
+
+  for origin in sheet.places() {
+    for place in sheet.places() {
+      sheet.legs[(origin, place)] = if origin == place { 0 } else { draw_time(edit rng, scale) }
+    }
+  }
+
+  sheet
+}
+
+fn draw_time(edit rng: Rng, scale: Scale) -> Int {
+  rng.between(0, scale.longest / scale.step) * scale.step
+}
+
+pub fn pick(edit rng: Rng, choices: [Text]) -> Text { choices[rng.below(choices.size)] }
+
+pub fn in_minutes(seconds: Int) -> Text { "{seconds / 60}:{(seconds % 60).zero_pad(2)}" }
+
+pub fn in_hours(seconds: Int) -> Text {
+  "{seconds / 3600}:{(seconds % 3600 / 60).zero_pad(2)}:{(seconds % 60).zero_pad(2)}"
+}
+
+// The words of each line of a file for this course, with the lines and the columns shuffled.
+pub fn Sheet.shuffled_lines(self, edit rng: Rng) -> List<List<Text>> {
+  var columns = @places()
+  rng.shuffle(edit columns)
+  var lines: List<List<Text>> = [
+    ["limit", pick(edit rng, [in_minutes(@limit), in_hours(@limit)])],
+    ["penalty", "{@penalty}"],
+    ["start", @start],
+    ["finish", @finish],
+    [Text("to")] + columns,
+  ]
+  for origin in @places() {
+    var row: List<Text> = ["from", origin]
+    for place in columns {
+      seconds = @legs[(origin, place)]
+      var spellings: List<Text> = [in_minutes(seconds), in_hours(seconds)]
+      if place == origin { spellings.push("-") }
+      row.push(pick(edit rng, spellings))
+    }
+
+    lines.push(row)
+  }
+
+  // The controls' order settles ties, so they keep it, and fill gaps that are shuffled in.
+  for _ in @controls { lines.push([]) }
+  rng.shuffle(edit lines)
+  for (name, value) in @controls {
+    gap = lines.find_where(line => line.is_empty()) else panic("each control has a gap")
+    lines[gap] = ["control", name, "{value}"]
+  }
+
+  lines
+}
+
+// Joins the words by any spacing, and may add a comment to a line. It adds no lines.
+pub fn file_of(edit rng: Rng, lines: [List<Text>]) -> Text {
+  var file = pick(edit rng, ["", "\u{feff}"])
+  for words in lines {
+    file.add(pick(edit rng, ["", "  "]))
+    file.add(words.join(pick(edit rng, [" ", "   ", "\t"])))
+    file.add(pick(edit rng, ["\n", "\r\n", " \n", "#\n", " # control extra 5 # limit 0:01\n"]))
+  }
+
+  file
+}
