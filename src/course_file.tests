@@ -1,5 +1,6 @@
 import random
-import ./sheets { Scale, Sheet, file_of }
+import ./plain_reader
+import ./sheets { Scale, Sheet, file_of, pick }
 
 const hill = """
   limit 10:00
@@ -119,9 +120,81 @@ test "mistakes in the table are refused" {
     == "8: the time from 'top' to itself has to be - or 0:00"
 }
 
-test "a damaged file is read or refused, and never panics" (position: u16, new_byte: u8?) {
+fn read_or_refuse(file: Str) -> Sheet? {
+  course = parse(file) catch _ { return none }
+  sheet_of(course)
+}
+
+test "a file with a damaged byte is refused, or read just as it stands" (
+  position: u16,
+  new_byte: u8?,
+) {
   var bytes = copy hill.bytes
   index = Int(position) % bytes.size
   if new_byte is some(byte) { bytes[index] = byte } else { bytes.truncate(index) }
-  _ = parse(bytes.utf8_lossy()) catch _ { return }
+  file = bytes.utf8_lossy()
+  expect read_or_refuse(file) == plain_reader.read_sheet(file)
+}
+
+// Each of these spoils any file, wherever it's made.
+type Slip = lost_line | repeated_line | lost_word | extra_word | wrong_keyword
+
+test "a line or a word too few or too many is refused, and a bad line is named" (
+  seed: u32,
+  is_loop: Bool,
+  slip: Slip,
+) {
+  var rng = random.new(seed)
+  control_count = rng.below(4)
+  sound = sheets.draw(edit rng, control_count, is_loop, :fine).shuffled_lines(edit rng)
+  for at, words in sound {
+    var lines = copy sound
+    word = rng.below(words.size)
+    match slip {
+      :lost_line => _ = lines.remove(at)
+      :repeated_line => lines.insert(at, words)
+      :lost_word => _ = lines[at].remove(max(word, 1))
+      :extra_word => lines[at].insert(word, words[word])
+      :wrong_keyword => lines[at][0] = words[0].upper_ascii()
+    }
+
+    file = file_of(edit rng, lines)
+    _ = parse(file) catch mistake {
+      if slip != :lost_line {
+        expect mistake.line_number == at + if slip == :repeated_line { 2 } else { 1 }
+      }
+
+      continue
+    }
+
+    panic("this file was accepted:\n{file}")
+  }
+}
+
+const odd_words: List<Text> = [
+  "", "#", "-", "x", "0", "007", "-1", "+1", "1.5", "1e3", "1_0", "999999999", "1000000000", "0:00",
+  "0:00:00", "0:01", "0:1", "0:60", "0:60:00", "-0:01", "277777:46:39", "277777:46:40",
+]
+
+test "a file with any word replaced is refused, or read just as it stands" (
+  seed: u32,
+  is_loop: Bool,
+) {
+  var rng = random.new(seed)
+  control_count = rng.below(3)
+  sound = sheets.draw(edit rng, control_count, is_loop, :fine).shuffled_lines(edit rng)
+  own_words = sound.flat_map(words => words)
+  for at, words in sound {
+    for word in 0..words.size {
+      var lines = copy sound
+      lines[at][word] = if rng.chance(0.5) {
+        pick(edit rng, odd_words)
+      } else {
+        pick(edit rng, own_words)
+      }
+
+      file = file_of(edit rng, lines)
+      expect read_or_refuse(file) == plain_reader.read_sheet(file)
+    }
+  }
 }
