@@ -1,5 +1,10 @@
 // These tests run the real main on a simulated machine.
+import random
 import server/scenarios { CommandResult, run_command, start_command }
+import ./model
+import ./plain_reader { words_of }
+import ./replays
+import ./sheets { Scale }
 
 // The only quick way to the top and back is past the saddle. The round trip takes ten minutes.
 fn spur(limit: Str, penalty: Int) -> Text {
@@ -105,6 +110,30 @@ test "a route that passes the finish, and ends below zero" with scenarios {
     Penalty         12  3:00 late: 3 started minutes at 4
     Net score       -7
     """)
+}
+
+test "a drawn course's printed route replays against its file, and is the best" (
+  seed: u32,
+  is_loop: Bool,
+  scale: Scale,
+) with scenarios {
+  var rng = random.new(seed)
+  with_tool(() => {
+    for control_count in 0..=5 {
+      sheet = sheets.draw(edit rng, control_count, is_loop, scale)
+      lines = sheet.shuffled_lines(edit rng)
+      scenarios.write_file("drawn", sheets.file_of(edit rng, lines))
+      run = run_command("drawn")
+      expect run.exit_code == 0 and run.stderr == ""
+
+      printed = run.stdout.lines().map(line => words_of(line))
+      gap = printed.find_where(row => row.is_empty()) else panic("a blank line ends the route")
+      replay = replays.run(sheet, printed[2..gap].map(row => row[0]))
+      expect printed == replay.report
+      expect replay.end == sheet.finish
+      expect (replay.net, replay.seconds) == model.best(sheet.numbered())
+    }
+  })
 }
 
 fn refusal(exit_code: u8, message: Str) -> CommandResult {

@@ -1,5 +1,6 @@
 import random
 import ./course { Points, Seconds, max_number }
+import ./model
 import ./samples { course_of }
 
 // One control, five minutes from the start and finish.
@@ -40,52 +41,6 @@ test "the largest numbers don't overflow" {
   expect best_route(course_of(values, legs, 0, 0)).size == 7
 }
 
-// The model follows the spec's words, and uses none of the program's code.
-data Runner { place: Int, punched: List<Bool> }
-
-fn model_start(course: Course) -> Runner {
-  Runner { place: course.start, punched: List.filled(course.values.size, false) }
-}
-
-fn Runner.moved_to(self, place: Int) -> Runner {
-  Runner { place, punched: List.filled_by(@punched.size, c => @punched[c] or c == place) }
-}
-
-fn model_net(course: Course, runner: Runner, seconds: Int) -> Int {
-  var net = 0, paid_until = Int(course.limit)
-  for control, is_punched in runner.punched {
-    if is_punched { net += course.values[control] }
-  }
-
-  while paid_until < seconds {
-    paid_until += 60
-    net -= course.penalty_per_minute
-  }
-
-  net
-}
-
-// Tries every leg from everywhere. It only drops a runner if another has reached the same place,
-// with the same controls, no later. Returns the best net score, and the least time for it.
-fn model_best(course: Course) -> (Int, Int) {
-  var earliest = Map<Runner, Int>(), waiting = Deque<(Runner, Int)>()
-  waiting.push_back((model_start(course), 0))
-  while waiting.pop_front() is some((runner, seconds)) {
-    if earliest.get(runner) is some(known) and known <= seconds { continue }
-    earliest[runner] = seconds
-    for place, leg in course.legs[runner.place] {
-      waiting.push_back((runner.moved_to(place), seconds + leg))
-    }
-  }
-
-  var results = List<(Int, Int)>()
-  for runner, seconds in earliest {
-    if runner.place == course.finish { results.push((model_net(course, runner, seconds), seconds)) }
-  }
-
-  results.min_by(((net, seconds)) => (-net, seconds)) else panic("the finish can be reached")
-}
-
 type FewControls = Int where 0 <= it <= 5
 
 // Times in half minutes make for many ties, and for finishes that are just on a minute.
@@ -108,12 +63,12 @@ test "the route is as good as a search of all routes finds" (
   }
 
   course = course_of(values, legs, rng.below(600 / grain.seconds) * grain.seconds, rng.below(4))
-  var runner = model_start(course), seconds = 0
+  var runner = model.start(course), seconds = 0
   for place in best_route(course) {
     seconds += legs[runner.place][place]
     runner = runner.moved_to(place)
   }
 
   expect runner.place == course.finish
-  expect (model_net(course, runner, seconds), seconds) == model_best(course)
+  expect (model.net_score(course, runner, seconds), seconds) == model.best(course)
 }

@@ -1,5 +1,7 @@
 // Draws courses and writes their files, for the tests of reading and printing.
 import random { Rng }
+import ./course { Course, Points, Seconds }
+import ./samples { course_of }
 
 // A course as its planner sees it. Places go by name, so nothing here depends on how the program
 // numbers them.
@@ -17,6 +19,13 @@ pub fn Sheet.places(self) -> List<Text> {
   places.push(@start)
   if @finish != @start { places.push(@finish) }
   places
+}
+
+// The same course, with its places numbered in the order of `places`.
+pub fn Sheet.numbered(self) -> Course {
+  places = @places()
+  legs = places.map(origin => places.map(place => Seconds(@legs[(origin, place)])))
+  course_of(@controls.map(((_, value)) => Points(value)), legs, @limit, @penalty)
 }
 
 // Times are multiples of `step`. Coarse ones make for ties, and for finishes just on a minute.
