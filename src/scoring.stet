@@ -1,6 +1,9 @@
 // Works out a route's arrival times, points and penalty.
-import ./course { Course }
+import ./course { Course, max_number }
 import ./race { are_places, end_of, finish_time, net_score, penalty_at, points_of }
+
+// A route may take this long, and its penalty still fits in 64 bits at the highest rate.
+pub const max_route_seconds = 500 * max_number
 
 pub data Arrival { place: Int, seconds: Int, points: Int }
 
@@ -41,7 +44,8 @@ pub spec fn is_arrival(course: Course, stops: [Int], at: Int, arrival: Arrival) 
 }
 
 pub fn score(course: Course, stops: [Int]) -> Scorecard {
-  proved require are_places(course, stops)
+  proved require are_places(course, stops), finish_time(course, stops) <= max_route_seconds
+  claim never panics
   claim result.arrivals.size == stops.size
   claim every at, arrival in result.arrivals { is_arrival(course, stops, at, arrival) }
   claim result.seconds == finish_time(course, stops)
@@ -62,6 +66,7 @@ pub fn score(course: Course, stops: [Int]) -> Scorecard {
     invariant seconds == finish_time(course, stops[..at])
     invariant points == points_of(course, stops[..at])
 
+    proof race.times_add_up(course, course.start, stops[..at + 1], stops[at + 1..])
     proof race.one_more_stop(course, stops[..at], place)
     is_new_control = course.is_control(place) and not stops[..at].has(place)
     earned = if is_new_control { course.values[place] } else { 0 }

@@ -1,6 +1,6 @@
 // Chooses the best route.
 import ./control_sets { ControlSet, set_count, total_value, value_of, visited_by }
-import ./course { Course }
+import ./course { Course, max_controls, max_number }
 import ./race { finish_time, is_as_good, is_route, net_score, penalty_at }
 import ./scoring { penalty }
 import ./timetable { Timetable }
@@ -13,6 +13,7 @@ pub fn best_route(course: Course) -> List<Int> {
     if is_route(course, other) { is_as_good(course, result, other) }
   }
 
+  claim finish_time(course, result) <= (max_controls + 1) * max_number
   claim terminates
   claim never panics except ["deep recursion"]
 
