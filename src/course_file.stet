@@ -21,7 +21,66 @@ data Line { number: Int, kind: Kind, words: List<Text> }
 data Control { name: Text, value: Points }
 
 pub fn parse(text: Str) -> Course {
-  lines = split_lines(text)
+  claim never panics
+  claim terminates
+
+  read_course(split_lines(text))
+}
+
+// Whether the course is as the line says. A heading speaks through the rows below it.
+spec fn is_true_of(course: Course, line: Line, lines: [Line]) -> Bool {
+  match line.kind {
+    :limit => line.words is [word] and times.parse(word) == course.limit
+    :penalty => line.words is [word] and word.parse_digits(10) == course.penalty_per_minute
+    :start => line.words is [name] and name == course.names[course.start]
+    :finish => line.words is [name] and name == course.names[course.finish]
+    :control => any control, value in course.values { lists(line, course.names[control], value) }
+    :heading => every name in line.words { course.names.has(name) }
+    :row => every heading in lines {
+      if heading.kind == :heading { has_row(course.names, course.legs, heading, line) }
+    }
+  }
+}
+
+spec fn lists(line: Line, name: Text, value: Int) -> Bool {
+  line.words.size == 2 and line.words[0] == name and line.words[1].parse_digits(10) == value
+}
+
+spec fn has_row(names: [Text], legs: [List<Seconds>], heading: Line, line: Line) -> Bool {
+  any origin, row in legs { is_row(names, heading, line, origin, row) }
+}
+
+// The line is the origin's, and the time to each place is the one below that place's name.
+spec fn is_row(names: [Text], heading: Line, line: Line, origin: Int, row: [Seconds]) -> Bool {
+  0 <= origin < names.size
+    and row.size == names.size
+    and line.words.size == 1 + heading.words.size
+    and line.words[0] == names[origin]
+    and every column, name in heading.words {
+      every place in 0..names.size {
+        if names[place] == name { is_cell(line.words[1 + column], place == origin, row[place]) }
+      }
+    }
+}
+
+spec fn is_cell(word: Text, is_to_itself: Bool, seconds: Int) -> Bool {
+  if is_to_itself {
+    seconds == 0 and (word == "-" or times.parse(word) == 0)
+  } else {
+    times.parse(word) is some(time) and time == seconds
+  }
+}
+
+spec fn are_distinct(names: [Text]) -> Bool { names.all_distinct(name => name) }
+
+fn read_course(lines: [Line]) -> Course {
+  // No line is skipped, and no time or value goes to the wrong place.
+  claim if succeeds {
+    every line in lines { is_true_of(result, line, lines) }
+  }
+
+  claim if succeeds { are_distinct(result.names) }
+
   limit_line = only_line(lines, :limit)
   limit = limit_line.time(limit_line.only_word())
   penalty_line = only_line(lines, :penalty)
@@ -64,6 +123,12 @@ fn split_lines(text: Str) -> List<Line> {
 }
 
 fn only_line(lines: [Line], kind: Kind) -> Line {
+  claim if succeeds {
+    every line in lines {
+      if line.kind == kind { line == result }
+    }
+  }
+
   match lines.filter(line => line.kind == kind) {
     [] => fail Mistake { line_number: none, message: "there's no line '{kind.layout}'" }
     [line] => line
@@ -72,6 +137,20 @@ fn only_line(lines: [Line], kind: Kind) -> Line {
 }
 
 fn read_controls(lines: [Line], start: Str, finish: Str) -> List<Control> {
+  claim if succeeds { result.size <= max_controls }
+  claim if succeeds { result.all_distinct(control => control.name) }
+  claim if succeeds {
+    every control in result { control.name != start and control.name != finish }
+  }
+
+  claim if succeeds {
+    every line in lines {
+      if line.kind == :control {
+        any control in result { lists(line, control.name, control.value) }
+      }
+    }
+  }
+
   var controls = List<Control>()
   for line in lines {
     if line.kind != :control { continue }
@@ -92,9 +171,32 @@ fn read_controls(lines: [Line], start: Str, finish: Str) -> List<Control> {
 
 // The table's rows and columns may be in any order. The result's are in the order of `names`.
 fn read_legs(lines: [Line], names: [Text]) -> List<List<Seconds>> {
-  columns = read_columns(only_line(lines, :heading), names)
+  proved require are_distinct(names)
+  claim if succeeds {
+    result.size == names.size and every row in result { row.size == names.size }
+  }
+
+  claim if succeeds {
+    every heading in lines {
+      if heading.kind == :heading {
+        every name in heading.words { names.has(name) } and every line in lines {
+          if line.kind == :row { has_row(names, result, heading, line) }
+        }
+      }
+    }
+  }
+
+  heading = only_line(lines, :heading)
+  columns = read_columns(heading, names)
   var rows = Map<Int, List<Seconds>>()
-  for line in lines {
+  for at, line in lines {
+    invariant every place, row in rows { 0 <= place < names.size and row.size == names.size }
+    invariant every earlier in lines[..at] {
+      if earlier.kind == :row {
+        any place, row in rows { is_row(names, heading, earlier, place, row) }
+      }
+    }
+
     if line.kind != :row { continue }
     name = line.words.first() else fail line.wrong_layout()
     origin = line.place(name, names)
@@ -114,6 +216,19 @@ fn read_legs(lines: [Line], names: [Text]) -> List<List<Seconds>> {
 
 // Returns the column of each place.
 fn read_columns(heading: Line, names: [Text]) -> List<Int> {
+  proved require are_distinct(names)
+  claim if succeeds {
+    result.size == names.size and heading.words.size == names.size
+  }
+
+  claim if succeeds {
+    are_distinct(heading.words) and every name in heading.words { names.has(name) }
+  }
+
+  claim if succeeds {
+    every place, column in result { heading.words.get(column) == names[place] }
+  }
+
   for column, name in heading.words {
     _ = heading.place(name, names)
     if heading.words[..column].has(name) {
@@ -127,10 +242,23 @@ fn read_columns(heading: Line, names: [Text]) -> List<Int> {
     columns.push(column)
   }
 
+  proof pigeonhole(names, name => name, heading.words)
+  proof pigeonhole(heading.words, name => name, names)
   columns
 }
 
 fn read_row(line: Line, origin: Int, columns: [Int]) -> List<Seconds> {
+  proved require line.words.size > 0, every column in columns { 0 <= column < columns.size }
+  claim if succeeds {
+    result.size == columns.size and line.words.size == 1 + columns.size
+  }
+
+  claim if succeeds {
+    every place, column in columns {
+      is_cell(line.words[1 + column], place == origin, result[place])
+    }
+  }
+
   cells = line.words[1..]
   if cells.size != columns.size {
     fail line.mistake("expected {columns.size.with_noun("time", "times")}, but found {cells.size}")
