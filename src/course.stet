@@ -7,6 +7,9 @@ pub const max_places = max_controls + 2
 // exact in 64 bits.
 pub const max_number = 999_999_999
 
+// Direct legs take a runner past every control in this time, so no best route is longer.
+pub const max_best_seconds = (max_controls + 1) * max_number
+
 pub type Seconds = Int where 0 <= it <= max_number
 pub type Points = Int where 0 <= it <= max_number
 

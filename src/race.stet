@@ -63,6 +63,30 @@ pub spec fn is_as_good(course: Course, stops: [Int], other: [Int]) -> Bool {
       and finish_time(course, stops) <= finish_time(course, other))
 }
 
+pub spec fn ties(course: Course, stops: [Int], other: [Int]) -> Bool {
+  net_score(course, stops) == net_score(course, other)
+    and finish_time(course, stops) == finish_time(course, other)
+}
+
+pub spec fn is_best(course: Course, stops: [Int]) -> Bool {
+  is_route(course, stops) and every other: List<Int> {
+    if is_route(course, other) { is_as_good(course, stops, other) }
+  }
+}
+
+// Leaving out any stretch of the route, for the direct leg, would lose points or time.
+pub spec fn needs_every_stop(course: Course, stops: [Int]) -> Bool {
+  every first in 0..stops.size {
+    every end in first + 1..stops.size + 1 { not can_skip(course, stops, first, end) }
+  }
+}
+
+pub spec fn can_skip(course: Course, stops: [Int], first: Int, end: Int) -> Bool {
+  if not (0 <= first < end <= stops.size) { return false }
+  shorter = stops[..first] + stops[end..]
+  is_route(course, shorter) and ties(course, stops, shorter)
+}
+
 pub proof fn later_is_never_cheaper(course: Course, sooner: Int, later: Int) {
   require sooner <= later
   claim penalty_at(course, sooner) <= penalty_at(course, later)

@@ -86,3 +86,14 @@ pub fn score(course: Course, stops: [Int]) -> Scorecard {
     net: points - charged,
   }
 }
+
+// Whether two routes have the same net score and the same time.
+pub fn is_tie(course: Course, stops: [Int], other: [Int]) -> Bool {
+  proved require are_places(course, stops), finish_time(course, stops) <= max_route_seconds
+  proved require are_places(course, other), finish_time(course, other) <= max_route_seconds
+  claim result == race.ties(course, stops, other)
+
+  card = score(course, stops)
+  other_card = score(course, other)
+  card.net == other_card.net and card.seconds == other_card.seconds
+}

@@ -1,6 +1,7 @@
 // Chooses the best route.
 import ./control_sets { ControlSet, set_count, total_value, value_of, visited_by }
-import ./course { Course, max_controls, max_number }
+import ./course { Course, max_best_seconds }
+import ./detours
 import ./race { finish_time, is_as_good, is_route, net_score, penalty_at }
 import ./scoring { penalty }
 import ./timetable { Timetable }
@@ -13,7 +14,8 @@ pub fn best_route(course: Course) -> List<Int> {
     if is_route(course, other) { is_as_good(course, result, other) }
   }
 
-  claim finish_time(course, result) <= (max_controls + 1) * max_number
+  claim race.needs_every_stop(course, result)
+  claim finish_time(course, result) <= max_best_seconds
   claim terminates
   claim never panics except ["deep recursion"]
 
@@ -33,7 +35,7 @@ pub fn best_route(course: Course) -> List<Int> {
     prove not outcome(times, visited).beats(outcome(times, set))
   }
 
-  route
+  detours.drop_needless(course, route)
 }
 
 // A full tie goes to the set with the lowest number.

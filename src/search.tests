@@ -34,6 +34,12 @@ test "a route may run past the finish to reach a control" {
   expect best_route(course_of([5], [[0, 900, 10], [900, 0, 10], [10, 900, 0]], 600, 9)) == [2, 0, 2]
 }
 
+test "a direct leg wins a tie with a detour past a control that's already scored" {
+  // The only quick way to control 0 is past control 1. Both ways back take three minutes.
+  course = course_of([5, 5], [[0, 60, 180], [240, 0, 120], [1200, 180, 0]], 600, 1)
+  expect best_route(course) == [1, 0, 2]
+}
+
 test "the largest numbers don't overflow" {
   legs: List<List<Seconds>> = List.filled(8, List.filled(8, Seconds(max_number)))
   values: List<Points> = List.filled(6, Points(max_number))
