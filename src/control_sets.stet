@@ -70,5 +70,26 @@ pub proof fn scores_what_it_visits(course: Course, stops: [Int]) {
   claim points_of(course, stops) == value_of(course, visited_by(stops, course.values.size))
 }
 
+pub proof fn extra_control_scores_more(
+  course: Course,
+  stops: [Int],
+  set: ControlSet,
+  extra: Control,
+) {
+  require visits_all(stops, set), stops.has(extra), not has(set, extra), extra < course.values.size
+  claim points_of(course, stops) >= value_of(course, set) + course.values[extra]
+
+  others = stops.filter(stop => stop != extra)
+  scores_at_least(course, others, set)
+  race.one_more_stop(course, others, extra)
+  prove points_of(course, stops) == points_of(course, others + [extra])
+}
+
+// Of two sets, the one with the higher number has the last control on which they differ.
+pub proof fn higher_has_later(lower: ControlSet, higher: ControlSet, control: Control) {
+  require lower <= higher, has(lower, control), not has(higher, control)
+  claim any later in control + 1..max_controls { has(higher, later) and not has(lower, later) }
+}
+
 expect has(0b101, 2) and not has(0b101, 1)
 expect without(0b101, 2) == 0b001

@@ -74,6 +74,18 @@ pub spec fn is_best(course: Course, stops: [Int]) -> Bool {
   }
 }
 
+// Of the controls that only one of the routes visits, the last to be listed is on the other route.
+pub spec fn wins_tie(course: Course, stops: [Int], other: [Int]) -> Bool {
+  every control in 0..course.values.size { is_matched(course, stops, other, control) }
+}
+
+// If the route visits this control, so does the other, or else a later one that the route doesn't.
+pub spec fn is_matched(course: Course, stops: [Int], other: [Int], control: Int) -> Bool {
+  not stops.has(control)
+    or other.has(control)
+    or any later in control + 1..course.values.size { other.has(later) and not stops.has(later) }
+}
+
 // Leaving out any stretch of the route, for the direct leg, would lose points or time.
 pub spec fn needs_every_stop(course: Course, stops: [Int]) -> Bool {
   every first in 0..stops.size {

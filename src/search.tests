@@ -34,6 +34,17 @@ test "a route may run past the finish to reach a control" {
   expect best_route(course_of([5], [[0, 900, 10], [900, 0, 10], [10, 900, 0]], 600, 9)) == [2, 0, 2]
 }
 
+test "a full tie goes to the route that does without the control that's listed last" {
+  // There's time for controls 0 and 1 together, or for control 2 alone.
+  legs: List<List<Seconds>> = [
+    [0, 200, 900, 900],
+    [900, 0, 900, 200],
+    [900, 900, 0, 300],
+    [200, 900, 300, 0],
+  ]
+  expect best_route(course_of([2, 3, 5], legs, 600, 9)) == [0, 1, 3]
+}
+
 test "a direct leg wins a tie with a detour past a control that's already scored" {
   // The only quick way to control 0 is past control 1. Both ways back take three minutes.
   course = course_of([5, 5], [[0, 60, 180], [240, 0, 120], [1200, 180, 0]], 600, 1)
