@@ -74,6 +74,12 @@ pub spec fn is_best(course: Course, stops: [Int]) -> Bool {
   }
 }
 
+pub spec fn wins_every_tie(course: Course, stops: [Int]) -> Bool {
+  every other: List<Int> {
+    if is_route(course, other) and ties(course, stops, other) { wins_tie(course, stops, other) }
+  }
+}
+
 // Of the controls that only one of the routes visits, the last to be listed is on the other route.
 pub spec fn wins_tie(course: Course, stops: [Int], other: [Int]) -> Bool {
   every control in 0..course.values.size { is_matched(course, stops, other, control) }
