@@ -34,3 +34,7 @@ pub data Course {
 pub fn Course.is_place(self, place: Int) -> Bool { 0 <= place < @names.size }
 
 pub fn Course.is_control(self, place: Int) -> Bool { 0 <= place < @values.size }
+
+pub fn Course.worth(self, place: Int) -> Points {
+  if @is_control(place) { @values[place] } else { 0 }
+}

@@ -1,0 +1,164 @@
+// Finds the best route when some controls are closed, by searching a smaller course. That has only
+// the open places, and a control that's worth 0 is a plain place in it. Each control that's closed
+// or worth 0 halves the search.
+import ./course { Course, Points, max_best_seconds }
+import ./outcomes
+import ./race {
+  are_places, finish_time, is_as_good, is_matched, is_route, net_score, points_of, ties,
+}
+
+pub spec fn avoids(stops: [Int], closed: [Int]) -> Bool {
+  every stop in stops { not closed.has(stop) }
+}
+
+// The tie rule, for the controls that score, among the routes that are left.
+pub spec fn wins_open_ties(course: Course, stops: [Int], closed: [Int]) -> Bool {
+  every other: List<Int> {
+    if is_route(course, other) and avoids(other, closed) and ties(course, stops, other) {
+      wins_on_scoring(course, stops, other)
+    }
+  }
+}
+
+pub spec fn wins_on_scoring(course: Course, stops: [Int], other: [Int]) -> Bool {
+  every control in 0..course.values.size {
+    if course.worth(control) > 0 { is_matched(course, stops, other, control) }
+  }
+}
+
+pub fn best_avoiding(course: Course, closed: [Int]) -> List<Int> {
+  proved require every control in closed { course.is_control(control) }
+  claim is_route(course, result) and avoids(result, closed)
+  claim every other: List<Int> {
+    if is_route(course, other) and avoids(other, closed) { is_as_good(course, result, other) }
+  }
+
+  claim wins_open_ties(course, result, closed)
+  claim finish_time(course, result) <= max_best_seconds
+
+  part = open_part(course, closed)
+  stops = outcomes.route_of_best_set(part.course)
+  route = stops.map(stop => part.places[stop])
+  proof same_result(course, part, stops, route)
+  prove every other: List<Int> {
+    if is_route(course, other) and avoids(other, closed) {
+      is_as_good(course, route, other)
+        and if ties(course, route, other) { wins_on_scoring(course, route, other) }
+    }
+  } by {
+    other_stops = other.map(place => part.places.find(place) else 0)
+    same_result(course, part, other_stops, other)
+    if ties(course, route, other) { same_winner(course, part, stops, route, other_stops, other) }
+  }
+
+  route
+}
+
+// Place p of the smaller course is `places[p]` of the whole.
+data Part { course: Course, places: List<Int> }
+
+spec fn is_part(whole: Course, part: Part) -> Bool {
+  places = part.places
+  places.size == part.course.names.size
+    and are_places(whole, places)
+    and places.all_distinct(place => place)
+    and places[part.course.start] == whole.start
+    and places[part.course.finish] == whole.finish
+    and part.course.limit == whole.limit
+    and part.course.penalty_per_minute == whole.penalty_per_minute
+    and every at, place in places { part.course.worth(at) == whole.worth(place) }
+    and every value in part.course.values { value > 0 }
+    and every later in 0..part.course.values.size {
+      every at in 0..later { places[at] < places[later] }
+    }
+    and every a in 0..places.size {
+      every b in 0..places.size { part.course.legs[a][b] == whole.legs[places[a]][places[b]] }
+    }
+}
+
+fn open_part(whole: Course, closed: [Int]) -> Part {
+  proved require every control in closed { whole.is_control(control) }
+  claim is_part(whole, result)
+  claim every place in 0..whole.names.size { result.places.has(place) != closed.has(place) }
+
+  controls = open_places(whole, closed, is_scoring: true)
+  places = controls + open_places(whole, closed, is_scoring: false)
+  proof pigeonhole_in_range(controls, place => place, 0, whole.values.size)
+  proof pigeonhole_in_range(places, place => place, 0, whole.names.size)
+  course = Course {
+    names: places.map(place => whole.names[place]),
+    values: controls.map(control => whole.worth(control)),
+    start: places.find(whole.start) else panic("only controls are closed"),
+    finish: places.find(whole.finish) else panic("only controls are closed"),
+    limit: whole.limit,
+    penalty_per_minute: whole.penalty_per_minute,
+    legs: places.map(origin => places.map(place => whole.legs[origin][place])),
+  }
+
+  Part { course, places }
+}
+
+fn open_places(course: Course, closed: [Int], is_scoring: Bool) -> List<Int> {
+  claim are_places(course, result)
+  claim every place in 0..course.names.size {
+    result.has(place) == (not closed.has(place) and (course.worth(place) > 0) == is_scoring)
+  }
+
+  claim every later in 0..result.size {
+    every at in 0..later { result[at] < result[later] }
+  }
+
+  var places = List<Int>()
+  for place in 0..course.names.size {
+    if not closed.has(place) and (course.worth(place) > 0) == is_scoring { places.push(place) }
+  }
+
+  places
+}
+
+// Whether `stops` on the smaller course is `route` on the whole.
+spec fn stands_for(part: Part, stops: [Int], route: [Int]) -> Bool {
+  stops.size == route.size and every at, stop in stops {
+    0 <= stop < part.places.size and route[at] == part.places[stop]
+  }
+}
+
+proof fn same_result(whole: Course, part: Part, stops: [Int], route: [Int]) {
+  require is_part(whole, part), stands_for(part, stops, route)
+  claim is_route(part.course, stops) == is_route(whole, route)
+  claim finish_time(part.course, stops) == finish_time(whole, route)
+  claim points_of(part.course, stops) == points_of(whole, route)
+  claim net_score(part.course, stops) == net_score(whole, route)
+
+  if stops.size > 0 {
+    last = stops.size - 1
+    same_result(whole, part, stops[..last], route[..last])
+    race.one_more_stop(part.course, stops[..last], stops[last])
+    race.one_more_stop(whole, route[..last], route[last])
+    prove stops[..last].has(stops[last]) == route[..last].has(route[last])
+  }
+}
+
+// The controls keep their order, so a tie goes the same way on both courses.
+proof fn same_winner(
+  whole: Course,
+  part: Part,
+  stops: [Int],
+  route: [Int],
+  other_stops: [Int],
+  other: [Int],
+) {
+  require is_part(whole, part), stands_for(part, stops, route), stands_for(part, other_stops, other)
+  require race.wins_tie(part.course, stops, other_stops)
+  claim wins_on_scoring(whole, route, other)
+
+  prove every at, place in part.places {
+    stops.has(at) == route.has(place) and other_stops.has(at) == other.has(place)
+  }
+
+  prove every at in 0..part.course.values.size {
+    is_matched(whole, route, other, part.places[at])
+  } by {
+    prove is_matched(part.course, stops, other_stops, at)
+  }
+}
