@@ -1,7 +1,7 @@
 // Finds the best route when some controls are closed, by searching a smaller course. That has only
 // the open places, and a control that's worth 0 is a plain place in it. Each control that's closed
 // or worth 0 halves the search.
-import ./course { Course, Points, max_best_seconds }
+import ./course { Course, Seconds, max_best_seconds, max_controls, max_places }
 import ./outcomes
 import ./race {
   are_places, finish_time, is_as_good, is_matched, is_route, net_score, points_of, ties,
@@ -38,7 +38,7 @@ pub fn best_avoiding(course: Course, closed: [Int]) -> List<Int> {
 
   part = open_part(course, closed)
   stops = outcomes.route_of_best_set(part.course)
-  route = stops.map(stop => part.places[stop])
+  route = part.on_whole(stops)
   proof same_result(course, part, stops, route)
   prove every other: List<Int> {
     if is_route(course, other) and avoids(other, closed) {
@@ -85,17 +85,50 @@ fn open_part(whole: Course, closed: [Int]) -> Part {
   places = controls + open_places(whole, closed, is_scoring: false)
   proof pigeonhole_in_range(controls, place => place, 0, whole.values.size)
   proof pigeonhole_in_range(places, place => place, 0, whole.names.size)
-  course = Course {
+  Part { course: cut_down(whole, places, controls.size), places }
+}
+
+// The course of just these places, whose first `control_count` are its controls.
+fn cut_down(whole: Course, places: [Int], control_count: Int) -> Course {
+  proved require 0 <= control_count <= min(places.size, max_controls), places.size <= max_places
+  proved require every place in places { whole.is_place(place) }
+  proved require places.has(whole.start), places.has(whole.finish)
+  proved require every at in 0..control_count { whole.is_control(places[at]) }
+  claim never panics
+
+  Course {
     names: places.map(place => whole.names[place]),
-    values: controls.map(control => whole.worth(control)),
-    start: places.find(whole.start) else panic("only controls are closed"),
-    finish: places.find(whole.finish) else panic("only controls are closed"),
+    values: places[..control_count].map(control => whole.worth(control)),
+    start: position(places, whole.start),
+    finish: position(places, whole.finish),
     limit: whole.limit,
     penalty_per_minute: whole.penalty_per_minute,
-    legs: places.map(origin => places.map(place => whole.legs[origin][place])),
+    legs: legs_among(whole, places),
   }
+}
 
-  Part { course, places }
+fn legs_among(whole: Course, places: [Int]) -> List<List<Seconds>> {
+  proved require every place in places { whole.is_place(place) }
+  claim result.size == places.size and every row in result { row.size == places.size }
+  claim never panics
+
+  places.map(origin => places.map(place => whole.legs[origin][place]))
+}
+
+fn position(places: [Int], place: Int) -> Int {
+  proved require places.has(place)
+  claim 0 <= result < places.size and places[result] == place
+  claim never panics
+
+  places.find(place) else panic("the place is in the list")
+}
+
+fn Part.on_whole(self, stops: [Int]) -> List<Int> {
+  proved require every stop in stops { 0 <= stop < @places.size }
+  claim stands_for(self, stops, result)
+  claim never panics
+
+  stops.map(stop => @places[stop])
 }
 
 fn open_places(course: Course, closed: [Int], is_scoring: Bool) -> List<Int> {

@@ -131,7 +131,7 @@ test "a drawn course's printed route replays against its file, and is the best" 
       replay = replays.run(sheet, printed[2..gap].map(row => row[0]))
       expect printed == replay.report
       expect replay.end == sheet.finish
-      expect (replay.net, replay.seconds) == model.best(sheet.numbered())
+      expect replay.result == model.best(sheet.numbered())
     }
   })
 }

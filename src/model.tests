@@ -1,17 +1,17 @@
 // A plain search of all routes. It follows the spec's words, and uses none of the program's code.
 import ./course { Course }
 
-pub data Runner { place: Int, punched: List<Bool> }
+data Runner { place: Int, punched: List<Bool> }
 
-pub fn start(course: Course) -> Runner {
+fn start(course: Course) -> Runner {
   Runner { place: course.start, punched: List.filled(course.values.size, false) }
 }
 
-pub fn Runner.moved_to(self, place: Int) -> Runner {
+fn Runner.moved_to(self, place: Int) -> Runner {
   Runner { place, punched: List.filled_by(@punched.size, c => @punched[c] or c == place) }
 }
 
-pub fn net_score(course: Course, runner: Runner, seconds: Int) -> Int {
+fn net_score(course: Course, runner: Runner, seconds: Int) -> Int {
   var net = 0, paid_until = Int(course.limit)
   for control, is_punched in runner.punched {
     if is_punched { net += course.values[control] }
@@ -25,9 +25,27 @@ pub fn net_score(course: Course, runner: Runner, seconds: Int) -> Int {
   net
 }
 
+pub data Finisher { net: Int, seconds: Int, punched: List<Bool> }
+
+// Returns none unless the route ends at the finish.
+pub fn run(course: Course, stops: [Int]) -> Finisher? {
+  var runner = start(course), seconds = 0
+  for place in stops {
+    seconds += course.legs[runner.place][place]
+    runner = runner.moved_to(place)
+  }
+
+  finish(course, runner, seconds)
+}
+
+fn finish(course: Course, runner: Runner, seconds: Int) -> Finisher? {
+  if runner.place != course.finish { return none }
+  Finisher { net: net_score(course, runner, seconds), seconds, punched: runner.punched }
+}
+
 // Tries every leg from everywhere. It only drops a runner if another has reached the same place,
-// with the same controls, no later. Returns the best net score, and the least time for it.
-pub fn best(course: Course) -> (Int, Int) {
+// with the same controls, no later. A full tie goes to whoever did without the later controls.
+pub fn best(course: Course) -> Finisher {
   var earliest = Map<Runner, Int>(), waiting = Deque<(Runner, Int)>()
   waiting.push_back((start(course), 0))
   while waiting.pop_front() is some((runner, seconds)) {
@@ -38,10 +56,11 @@ pub fn best(course: Course) -> (Int, Int) {
     }
   }
 
-  var results = List<(Int, Int)>()
+  var finishers = List<Finisher>()
   for runner, seconds in earliest {
-    if runner.place == course.finish { results.push((net_score(course, runner, seconds), seconds)) }
+    if finish(course, runner, seconds) is some(finisher) { finishers.push(finisher) }
   }
 
-  results.min_by(((net, seconds)) => (-net, seconds)) else panic("the finish can be reached")
+  finishers.min_by(each => (-each.net, each.seconds, each.punched.reversed()))
+    else panic("the finish can be reached")
 }

@@ -1,9 +1,10 @@
 // Runs a route by its places' names, and works out what the report on it has to say. This checks
 // the program's scoring and printing, so it must never share their code.
+import ./model { Finisher }
 import ./sheets { Sheet }
 
 // `report` has the words of each line.
-pub data Replay { end: Text, seconds: Int, net: Int, report: List<List<Text>> }
+pub data Replay { end: Text, result: Finisher, report: List<List<Text>> }
 
 pub fn run(sheet: Sheet, stops: [Text]) -> Replay {
   var report: List<List<Text>> = [["Place", "Leg", "Arrival", "Points"], [sheet.start, "0:00"]]
@@ -42,7 +43,8 @@ pub fn run(sheet: Sheet, stops: [Text]) -> Replay {
     [Text("Penalty"), "{minutes * sheet.penalty}"] + reason,
     ["Net", "score", "{net}"],
   ])
-  Replay { end: here, seconds, net, report }
+  punched = sheet.controls.map(((name, _)) => not unpunched.has(name))
+  Replay { end: here, result: Finisher { net, seconds, punched }, report }
 }
 
 fn clock(seconds: Int) -> Text {

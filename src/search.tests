@@ -45,6 +45,18 @@ test "a full tie goes to the route that does without the control that's listed l
   expect best_route(course_of([2, 3, 5], legs, 600, 9)) == [0, 1, 3]
 }
 
+test "a control that's worth 0 counts in a tie like any other" {
+  // There's time for control 1, or for control 0 by way of control 2.
+  legs: List<List<Seconds>> = [
+    [0, 900, 900, 300],
+    [900, 0, 900, 300],
+    [180, 900, 0, 900],
+    [900, 300, 120, 0],
+  ]
+  expect best_route(course_of([5, 5, 0], legs, 600, 9)) == [1, 3]
+  expect best_route(course_of([6, 5, 0], legs, 600, 9)) == [2, 0, 3]
+}
+
 test "a direct leg wins a tie with a detour past a control that's already scored" {
   // The only quick way to control 0 is past control 1. Both ways back take three minutes.
   course = course_of([5, 5], [[0, 60, 180], [240, 0, 120], [1200, 180, 0]], 600, 1)
@@ -80,12 +92,30 @@ test "the route is as good as a search of all routes finds" (
   }
 
   course = course_of(values, legs, rng.below(600 / grain.seconds) * grain.seconds, rng.below(4))
-  var runner = model.start(course), seconds = 0
-  for place in best_route(course) {
-    seconds += legs[runner.place][place]
-    runner = runner.moved_to(place)
-  }
+  expect_best(course)
+}
 
-  expect runner.place == course.finish
-  expect (model.net_score(course, runner, seconds), seconds) == model.best(course)
+// Legs of a minute or so, and values of 0 or 1, leave many routes level.
+test "ties go as they do in a search of all routes" (seed: u32, is_loop: Bool) {
+  var rng = random.new(seed)
+  for controls in 2..=5 {
+    places = controls + if is_loop { 1 } else { 2 }
+    values = List.filled_by(controls, _ => Points(rng.below(2)))
+    legs = List.filled_by(
+      places,
+      _ => List.filled_by(places, _ => Seconds([0, 60, 60, 120, 600, 600][rng.below(6)])),
+    )
+    expect_best(course_of(values, legs, rng.below(5) * 60, rng.below(3)))
+  }
+}
+
+fn expect_best(course: Course) {
+  route = best_route(course)
+  best = model.best(course)
+  expect model.run(course, route) == best
+  for first in 0..route.size {
+    for end in first + 1..=route.size {
+      expect model.run(course, route[..first] + route[end..]) != best
+    }
+  }
 }
