@@ -50,3 +50,13 @@ solve 0:00 0 999999999 $longest $longest
 expect_line 'Net score 17999999982'
 solve 0:00 999999999 999999999 $longest $longest
 expect_line 'Net score -16666666983333333'
+
+# Every control is a waypoint that the route needs, so each of them takes a search of its own.
+solve 19:00 7 0 1:00 30:00
+[ "$(grep -o '^p[0-9]*' out)" = "$(seq -f 'p%g' 0 19)" ]
+expect_line 'Net score 0'
+
+# There's time for any three controls, so the tie goes to the three that are listed first.
+solve 4:00 100 10 1:00 1:00
+[ "$(grep -o '^p[0-9]*' out | cut -c2- | sort -n | paste -s -d ' ' -)" = '0 2 7 14 19' ]
+expect_line 'Net score 30'
