@@ -53,7 +53,7 @@ pub fn score(course: Course, stops: [Int]) -> Scorecard {
   claim result.points == result.arrivals.sum(arrival => arrival.points)
   claim result.penalty == penalty_at(course, result.seconds)
   claim result.penalty == result.late_minutes * course.penalty_per_minute
-  claim result.late_minutes == late_minutes(course, result.seconds)
+  claim result.late_minutes == max(result.seconds - course.limit, 0).ceil_div(60)
   claim result.net == net_score(course, stops)
 
   // However often a runner goes round, and however late, they can't get more than the course
