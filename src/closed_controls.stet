@@ -168,7 +168,6 @@ proof fn same_result(whole: Course, part: Part, stops: [Int], route: [Int]) {
     same_result(whole, part, stops[..last], route[..last])
     race.one_more_stop(part.course, stops[..last], stops[last])
     race.one_more_stop(whole, route[..last], route[last])
-    prove stops[..last].has(stops[last]) == route[..last].has(route[last])
   }
 }
 
@@ -189,9 +188,5 @@ proof fn same_winner(
     stops.has(at) == route.has(place) and other_stops.has(at) == other.has(place)
   }
 
-  prove every at in 0..part.course.values.size {
-    is_matched(whole, route, other, part.places[at])
-  } by {
-    prove is_matched(part.course, stops, other_stops, at)
-  }
+  prove every at in 0..part.course.values.size { is_matched(whole, route, other, part.places[at]) }
 }

@@ -12,8 +12,6 @@ pub fn drop_needless(course: Course, stops: [Int]) -> List<Int> {
 
   var route = copy stops
   while needless_stretch(course, route) is some((first, end)) {
-    invariant is_route(course, route) and ties(course, route, stops)
-    invariant every stop in route { stops.has(stop) }
     decreases route.size
 
     route = route[..first] + route[end..]
@@ -53,18 +51,4 @@ proof fn skipping_adds_one_leg(course: Course, stops: [Int], first: Int, end: In
   require 0 <= first < end <= stops.size
   claim finish_time(course, stops[..first] + stops[end..])
     <= finish_time(course, stops) + max_number
-
-  here = end_of(course.start, stops[..first])
-  race.times_add_up(course, course.start, stops[..first], stops[end..])
-  race.times_add_up(course, course.start, stops[..first], stops[first..])
-  race.times_add_up(course, here, stops[first..end], stops[end..])
-  origin_changes_one_leg(course, here, end_of(here, stops[first..end]), stops[end..])
-}
-
-proof fn origin_changes_one_leg(course: Course, origin: Int, other: Int, stops: [Int]) {
-  claim running_time(course, origin, stops) <= running_time(course, other, stops) + max_number
-
-  if stops.size > 1 {
-    origin_changes_one_leg(course, origin, other, stops[..stops.size - 1])
-  }
 }

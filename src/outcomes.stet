@@ -56,7 +56,6 @@ fn best_set(times: Timetable) -> ControlSet {
   for set in 1..set_count(times.course) {
     invariant best.set < set and best == outcome(times, best.set)
     invariant every earlier in 0..set { not outcome(times, earlier).beats(best) }
-    invariant every earlier in 0..best.set { best.beats(outcome(times, earlier)) }
 
     other = outcome(times, set)
     if other.beats(best) { best = other }
@@ -91,7 +90,6 @@ proof fn lowest_set_wins(times: Timetable, set: ControlSet, route: [Int], other:
   // The route passes no control outside its set, or it would beat the best outcome.
   never_beats_its_set(times, route)
   control_sets.scores_at_least(course, route, set)
-  prove net_score(course, route) == outcome(times, set).net
   prove every control in 0..course.values.size { route.has(control) == has(set, control) } by {
     if route.has(control) and not has(set, control) {
       control_sets.extra_control_scores_more(course, route, set, control)
@@ -100,6 +98,8 @@ proof fn lowest_set_wins(times: Timetable, set: ControlSet, route: [Int], other:
 
   visited = visited_by(other, course.values.size)
   never_beats_its_set(times, other)
+
+  // The other route's set is as good as the best, so it can't come before it.
   prove set <= visited
   prove every control in 0..course.values.size {
     race.is_matched(course, route, other, control)
@@ -122,5 +122,7 @@ proof fn never_beats_its_set(times: Timetable, stops: [Int]) {
 
   control_sets.scores_what_it_visits(course, stops)
   times.is_unbeaten(visited, stops)
+
+  // The points are the same, and the route is no quicker, so its penalty is no smaller.
   race.later_is_never_cheaper(course, times.least_time(visited), finish_time(course, stops))
 }

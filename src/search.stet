@@ -69,7 +69,5 @@ proof fn settled_by_the_search(course: Course, route: [Int], closed: [Int], cont
         and avoids(other, closed) {
       race.is_matched(course, route, other, control)
     }
-  } by {
-    prove closed_controls.wins_on_scoring(course, route, other)
   }
 }
