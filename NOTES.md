@@ -19,6 +19,8 @@
 ## Other rules
 - If routes tie on both score and time, the same file always gives the same one. The search prefers
   the set of controls that does without those listed later, and a direct leg to an equal detour.
+  That set is every control on the route, even one that's worth 0. Of the controls on which two sets
+  differ, the last to be listed decides, so the first two together win over the third alone.
 - The best net score may be negative, when even the quickest way to the finish is late.
 - If the start is the finish and no route nets more than 0, the best route is to stay there.
 - A control that's worth 0 is allowed, and may serve as a waypoint.

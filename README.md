@@ -56,13 +56,34 @@ The rules of the race are defined in src/race.stet. These are proved for every c
 - The route leads from the start to the finish. No other route has a higher net score, or the same
   score in less time. That covers routes of any length, including those that repeat places
   (`best_route` in src/search.stet).
+- If another route has the same score and time but other controls, then of the controls that only
+  one of the two visits, the last to be listed is on the other route. That counts controls that are
+  worth 0. And no stretch of the route can be replaced by the direct leg without losing points or
+  time (also `best_route`).
 - The search ends, and no number in it overflows. Its one recursion, at most 19 calls deep, is
   assumed to fit on the stack.
 - Each arrival time is the sum of the legs so far, in the direction that they're run. Each control
   on the route scores once, at the first visit. Finishing on time is free, each started minute past
-  the limit is charged in full, and the net score is the points less the penalty (src/scoring.stet).
+  the limit is charged in full, and the net score is the points less the penalty. None of these
+  totals overflows (src/scoring.stet).
 
-Reading the file, refusing its mistakes and printing the result are only tested. So is speed, on
-courses of eighteen controls. That the totals on the final scorecard don't overflow is checked as
-they're added up, and tested with the largest numbers. The search is also tested against a plain
-search of all routes, on small random courses.
+These are proved for every file (src/course_file.stet):
+
+- Reading its text ends, with a course or a refusal, and never panics.
+- If it's accepted, the course has the limit, penalty, start, finish and controls that its lines
+  give, and no two places share a name. Each value goes to the control on its line, and each time to
+  the leg from its row's place to its column's.
+
+That proof begins once the lines are split into words, and the others end at the scorecard. The rest
+is only tested:
+
+- **That a good file is accepted,** with its words, comments and times such as `4:05` read rightly,
+  its controls kept in order and none added. Random courses of up to eighteen controls are written
+  with their lines and columns shuffled, and have to read back the same.
+- **That a mistake is refused,** including a missing line. Damaged files have to get the same answer
+  as from a second, plain reader.
+- **What's printed.** The command is run on random courses of up to five controls. Its route is
+  replayed against the course, and every word of the report has to match. The result also has to be
+  that of a plain search of all routes. The columns' alignment, the messages and the exit codes are
+  tested on fixed cases, except for exit code 3, which has no test.
+- **Speed,** on fixed courses of eighteen controls.
