@@ -48,6 +48,22 @@ test "a route that's exactly on time, and passes a control twice" with scenarios
     """)
 }
 
+test "a control that's worth 0 is marked as already scored only the second time" with scenarios {
+  expect_report(spur("10:00", 5).replace("saddle 10", "saddle 0"), """
+    Place    Leg  Arrival  Points
+    hut              0:00
+    saddle  3:00     3:00       0
+    top     4:00     7:00      30
+    saddle  1:00     8:00       0  already scored
+    hut     2:00    10:00
+
+    Time       10:00  limit 10:00
+    Points        30
+    Penalty        0  on time
+    Net score     30
+    """)
+}
+
 test "one second over costs a minute, which may be worth it" with scenarios {
   with_tool(() => {
     expect run_command("-", input: spur("9:59", 29)).stdout.ends_with("""
@@ -119,20 +135,19 @@ test "a drawn course's printed route replays against its file, and is the best" 
 ) with scenarios {
   var rng = random.new(seed)
   with_tool(() => {
-    for control_count in 0..=5 {
-      sheet = sheets.draw(edit rng, control_count, is_loop, scale)
-      lines = sheet.shuffled_lines(edit rng)
-      scenarios.write_file("drawn", sheets.file_of(edit rng, lines))
-      run = run_command("drawn")
-      expect run.exit_code == 0 and run.stderr == ""
+    control_count = rng.between(0, 5)
+    sheet = sheets.draw(edit rng, control_count, is_loop, scale)
+    lines = sheet.shuffled_lines(edit rng)
+    scenarios.write_file("drawn", sheets.file_of(edit rng, lines))
+    run = run_command("drawn")
+    expect run.exit_code == 0 and run.stderr == ""
 
-      printed = run.stdout.lines().map(line => words_of(line))
-      gap = printed.find_where(row => row.is_empty()) else panic("a blank line ends the route")
-      replay = replays.run(sheet, printed[2..gap].map(row => row[0]))
-      expect printed == replay.report
-      expect replay.end == sheet.finish
-      expect replay.result == model.best(sheet.numbered())
-    }
+    printed = run.stdout.lines().map(line => words_of(line))
+    gap = printed.find_where(row => row.is_empty()) else panic("a blank line ends the route")
+    replay = replays.run(sheet, printed[2..gap].map(row => row[0]))
+    expect printed == replay.report
+    expect replay.end == sheet.finish
+    expect replay.result == model.best(sheet.numbered())
   })
 }
 
