@@ -20,7 +20,8 @@ scores, the quickest route wins. A full-size course takes about a tenth of a sec
     Net score     83
 
 Give `-` as the file to read standard input. The exit code is 1 for a mistake in the course, 2 for a
-wrong command line or a file that can't be read, and 3 if the output couldn't be written.
+wrong command line or a file that can't be read, and 3 if the output couldn't be written. A closed
+pipe ends the command quietly, with 141.
 
 ## The course file
 
@@ -85,5 +86,5 @@ is only tested:
 - **What's printed.** The command is run on random courses of up to five controls. Its route is
   replayed against the course, and every word of the report has to match. The result also has to be
   that of a plain search of all routes. The columns' alignment, the messages and the exit codes are
-  tested on fixed cases, except for exit code 3, which has no test.
+  tested on fixed cases.
 - **Speed,** on fixed courses of eighteen controls.

@@ -18,8 +18,14 @@ expect_text() {
   grep -qF -- "$2" "$1" || { echo "expected '$2' in $1, but got: $(cat "$1")"; exit 1; }
 }
 
-expect_exit 0 "$PROGRAM" "$(dirname "$0")/../examples/hill.course"
+hill=$(dirname "$0")/../examples/hill.course
+expect_exit 0 "$PROGRAM" "$hill"
 expect_text out 'Net score     83'
+
+# A route that couldn't be written mustn't pass for a success, or for a mistake in the course.
+with_output_closed() { "$@" >&-; }
+expect_exit 3 with_output_closed "$PROGRAM" "$hill"
+expect_text err 'the output is incomplete'
 
 echo 'limit soon' > bad.course
 expect_exit 1 "$PROGRAM" bad.course
