@@ -162,7 +162,7 @@ fn Timetable.route_to(self, set: ControlSet, place: Int) -> List<Int> {
   claim leads(@course, @course.start, result, place) and visits_all(result, set)
   claim finish_time(@course, result) == @rows[set][place]
   claim terminates
-  decreases set
+  decreases size_of(set)  // So the calls go at most 19 deep.
 
   prove is_row(@course, @ways, @rows[..set], @rows[set])
   if set == 0 { return @ways[@course.start][place].stops }
