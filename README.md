@@ -75,12 +75,12 @@ These are proved for every file (src/course_file.stet):
   give, and no two places share a name. Each value goes to the control on its line, and each time to
   the leg from its row's place to its column's.
 
-That proof begins once the lines are split into words, and the others end at the scorecard. The rest
-is only tested:
+That proof begins once each line is split into words and its keyword is recognized, and the others
+end at the scorecard. The rest is only tested:
 
-- **That a good file is accepted,** with its words, comments and times such as `4:05` read rightly,
-  its controls kept in order and none added. Random courses of up to eighteen controls are written
-  with their lines and columns shuffled, and have to read back the same.
+- **That a good file is accepted,** with its words, keywords, comments and times such as `4:05` read
+  rightly, its controls kept in order and none added. Random courses of up to eighteen controls are
+  written with their lines and columns shuffled, and have to read back the same.
 - **That a mistake is refused,** including a missing line. Damaged files have to get the same answer
   as from a second, plain reader.
 - **What's printed.** The command is run on random courses of up to five controls. Its route is
