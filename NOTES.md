@@ -5,6 +5,10 @@
   doesn't promise that a direct leg is the quickest way between two places. So the program takes it
   that a runner may pass a control again, for no points, and may run past the start or the finish.
   The race ends at the route's last stop. If no detour beats a direct leg, this never comes up.
+- **Should a file have to end with a line break?** It needn't, since some editors add none. But then
+  a file that's cut off inside its last number may be taken as whole, with no warning:
+  `control Summit 50` as `control Summit 5`, or `limit 1:00:00` as `limit 1:00`. Requiring the line
+  break would catch that, and would refuse those editors' files.
 
 ## Rules that must always hold
 1. No route has a higher net score than the one I'm given, even one that finishes late.
