@@ -120,6 +120,7 @@ proof fn never_beats_its_set(times: Timetable, stops: [Int]) {
   claim net_score(course, stops) <= outcome(times, visited).net
   claim finish_time(course, stops) >= outcome(times, visited).seconds
 
+  // The route scores just what its set is worth.
   control_sets.scores_what_it_visits(course, stops)
   times.is_unbeaten(visited, stops)
 
