@@ -1,14 +1,7 @@
 # Notes
 
 ## Open questions
-- **May a route pass a place more than once?** The spec says that no control scores twice, and
-  doesn't promise that a direct leg is the quickest way between two places. So the program takes it
-  that a runner may pass a control again, for no points, and may run past the start or the finish.
-  The race ends at the route's last stop. If no detour beats a direct leg, this never comes up.
-- **Should a file have to end with a line break?** It needn't, since some editors add none. But then
-  a file that's cut off inside its last number may be taken as whole, with no warning:
-  `control Summit 50` as `control Summit 5`, or `limit 1:00:00` as `limit 1:00`. Requiring the line
-  break would catch that, and would refuse those editors' files.
+None.
 
 ## Rules that must always hold
 1. No route has a higher net score than the one I'm given, even one that finishes late.
@@ -19,8 +12,14 @@
 5. Finishing on time is free, and every started minute past the limit is charged in full.
 6. A course file with a mistake in it is refused. Nothing in it is guessed or skipped.
 7. A course of eighteen controls is solved while I wait.
+8. Solving what `--table` prints gives the same route, times and score as solving the file that it
+   came from, with the same `--pace`.
+9. A slower pace never makes any leg quicker.
+10. A valid file from before there were maps and paces keeps its answer.
 
 ## Other rules
+- A route may pass a control again, for no points, and may run past the start or the finish. The
+  race ends at the route's last stop.
 - If routes tie on both score and time, the same file always gives the same one. The search prefers
   the set of controls that does without those listed later, and a direct leg to an equal detour.
   That set is every control on the route, even one that's worth 0. Of the controls on which two sets
@@ -29,3 +28,11 @@
 - If the start is the finish and no route nets more than 0, the best route is to stay there.
 - A control that's worth 0 is allowed, and may serve as a waypoint.
 - Only the first mistake that's found in a file is reported.
+- The count of started minutes has commas, as in `1,988 started minutes`. Points have none.
+- If a file has both a map and a table, the mistake is put on its first `to` or `from` line. The
+  message also names the first line that makes the file a map.
+- A position may have a minus sign, but no plus sign or commas. Two places may share a position.
+- Only the times that the runner gets are held to 999,999,999 seconds. An estimate may be longer at
+  the file's pace if `--pace` brings it down, or at any pace if a `leg` line replaces it.
+- `--table` writes each name just as the file has it, so that it reads back as the same place. That
+  includes control characters and direction marks, which the report replaces or leaves out.

@@ -46,6 +46,8 @@ pipe ends the command quietly, with 141.
 - A name is one word, and its case matters. The start and the finish may be the same place, but
   neither can be a control.
 - Lines and columns may be in any order, and `#` begins a comment. The file is UTF-8.
+- A file needn't end with a line break. So one that's cut off inside its last number can go
+  unnoticed: `control Summit 50` would be read as `control Summit 5`.
 
 If a detour is quicker than a direct leg, the route takes it. A control that it passes again is
 marked `already scored`, and the start or the finish on the way is marked `run past`.
