@@ -52,6 +52,16 @@ pipe ends the command quietly, with 141.
 If a detour is quicker than a direct leg, the route takes it. A control that it passes again is
 marked `already scored`, and the start or the finish on the way is marked `run past`.
 
+## Another runner's pace
+
+A line such as `pace 7:00` says what pace the file's times were taken at. It's the time for a flat
+kilometre, and at least `0:01`. Then `--pace 9:00` solves the course for another runner. Each given
+time is multiplied by the new pace, divided by the file's, and rounded up to a whole second. The
+limit and the penalty stay.
+
+The course is refused if `--pace` is given and the file has no `pace` line, or if any leg comes to
+more than 999,999,999 seconds.
+
 ## What's proved, and what's tested
 
 The rules of the race are defined in src/race.stet. These are proved for every course:

@@ -1,6 +1,7 @@
 // Reads a course file, whose layout README.md describes.
-import ./course { Course, Points, Seconds, max_controls, max_number }
-import ./times
+import ./course { Points, Seconds, max_controls, max_number }
+import ./plan { Plan }
+import ./times { Pace }
 
 // A mistake that's something left out has no line.
 pub data Mistake { line_number: Int?, message: Text }
@@ -13,6 +14,7 @@ table Kind | keyword: Str | layout: Str {
   control  | "control"    | "control NAME POINTS"
   heading  | "to"         | "to NAME NAME ..."
   row      | "from"       | "from NAME TIME TIME ..."
+  pace     | "pace"       | "pace TIME"
 }
 
 // `words` are the ones that follow the keyword.
@@ -20,25 +22,26 @@ data Line { number: Int, kind: Kind, words: List<Text> }
 
 data Control { name: Text, value: Points }
 
-pub fn parse(text: Str) -> Course {
+pub fn parse(text: Str) -> Plan {
   claim never panics
   claim terminates
 
-  read_course(split_lines(text))
+  read_plan(split_lines(text))
 }
 
-// Whether the course is as the line says. A heading speaks through the rows below it.
-spec fn is_true_of(course: Course, line: Line, lines: [Line]) -> Bool {
+// Whether the plan is as the line says. A heading speaks through the rows below it.
+spec fn is_true_of(plan: Plan, line: Line, lines: [Line]) -> Bool {
   match line.kind {
-    :limit => line.words is [word] and times.parse(word) == course.limit
-    :penalty => line.words is [word] and word.parse_digits(10) == course.penalty_per_minute
-    :start => line.words is [name] and name == course.names[course.start]
-    :finish => line.words is [name] and name == course.names[course.finish]
-    :control => any control, value in course.values { lists(line, course.names[control], value) }
-    :heading => every name in line.words { course.names.has(name) }
+    :limit => line.words is [word] and times.parse(word) == plan.limit
+    :penalty => line.words is [word] and word.parse_digits(10) == plan.penalty_per_minute
+    :start => line.words is [name] and name == plan.names[plan.start]
+    :finish => line.words is [name] and name == plan.names[plan.finish]
+    :control => any control, value in plan.values { lists(line, plan.names[control], value) }
+    :heading => every name in line.words { plan.names.has(name) }
     :row => every heading in lines {
-      if heading.kind == :heading { has_row(course.names, course.legs, heading, line) }
+      if heading.kind == :heading { has_row(plan.names, plan.legs, heading, line) }
     }
+    :pace => line.words is [word] and times.parse(word) is some(pace) and plan.pace == pace
   }
 }
 
@@ -73,7 +76,7 @@ spec fn is_cell(word: Text, is_to_itself: Bool, seconds: Int) -> Bool {
 
 spec fn are_distinct(names: [Text]) -> Bool { names.all_distinct(name => name) }
 
-fn read_course(lines: [Line]) -> Course {
+fn read_plan(lines: [Line]) -> Plan {
   // No line is skipped, and no time or value goes to the wrong place.
   claim if succeeds {
     every line in lines { is_true_of(result, line, lines) }
@@ -93,13 +96,14 @@ fn read_course(lines: [Line]) -> Course {
   names.push(start)
   if finish != start { names.push(finish) }
 
-  Course {
+  Plan {
     names,
     values: controls.map(control => control.value),
     start: controls.size,
     finish: names.size - 1,
     limit,
     penalty_per_minute,
+    pace: read_pace(lines),
     legs: read_legs(lines, names),
   }
 }
@@ -134,6 +138,15 @@ fn only_line(lines: [Line], kind: Kind) -> Line {
     [line] => line
     [_, second, ..] => fail second.mistake("this is a second '{kind.keyword}' line")
   }
+}
+
+fn read_pace(lines: [Line]) -> Pace? {
+  if not lines.any(line => line.kind == :pace) { return none }
+  line = only_line(lines, :pace)
+  word = line.only_word()
+  times.parse_pace(word) else fail line.mistake(
+    "'{word}' isn't a pace such as 7:00, from 0:01 to {times.format(max_number)}"
+  )
 }
 
 fn read_controls(lines: [Line], start: Str, finish: Str) -> List<Control> {

@@ -1,4 +1,5 @@
 import random
+import ./course { Course }
 import ./plain_reader
 import ./sheets { Scale, Sheet, file_of, pick }
 
@@ -26,15 +27,15 @@ fn hill_course() -> Course {
   }
 }
 
-test "a row holds the times from its place" { expect parse(hill) == hill_course() }
+test "a row holds the times from its place" { expect parse(hill).course_at(none) == hill_course() }
 
 test "lines may be in any order" {
-  expect parse(hill.lines().reversed().join("\n")) == hill_course()
+  expect parse(hill.lines().reversed().join("\n")).course_at(none) == hill_course()
 }
 
 test "comments, blank lines, tabs, CR LF and a byte-order mark make no difference" {
   text = "\u{feff}" + hill.replace(" ", " \t").replace("\n", each("\r\n\r\n", " # from S\n#\n"))
-  expect parse(text) == hill_course()
+  expect parse(text).course_at(none) == hill_course()
 }
 
 test "the start may be the finish, and there needn't be controls" {
@@ -42,7 +43,8 @@ test "the start may be the finish, and there needn't be controls" {
   expect (course.names.size, course.values.size, course.start, course.finish) == (1, 0, 0, 0)
 }
 
-fn sheet_of(course: Course) -> Sheet {
+fn sheet_of(plan: Plan, runner_pace: Pace? = none) -> Sheet {
+  course = plan.course_at(runner_pace)
   var legs = Map<(Text, Text), Int>()
   for origin, row in course.legs {
     for place, seconds in row { legs[(course.names[origin], course.names[place])] = seconds }
@@ -54,6 +56,7 @@ fn sheet_of(course: Course) -> Sheet {
     start: course.names[course.start],
     finish: course.names[course.finish],
     controls: List.filled_by(course.values.size, at => (course.names[at], Int(course.values[at]))),
+    pace: if (runner_pace else plan.pace) is some(pace) { Int(pace) } else { none },
     legs,
   }
 }
@@ -82,7 +85,7 @@ fn mistake_after(before: Str, after: Str) -> Text {
 
 test "mistakes in the settings are refused" {
   expect mistake_after("limit", "limt")
-    == "1: 'limt' isn't one of: limit, penalty, start, finish, control, to, from"
+    == "1: 'limt' isn't one of: limit, penalty, start, finish, control, to, from, pace"
   expect mistake_after("limit 10:00", "") == "there's no line 'limit TIME'"
   expect mistake_after("10:00", "10 minutes") == "1: expected 'limit TIME'"
   expect mistake_after("10:00", "10")
@@ -90,6 +93,16 @@ test "mistakes in the settings are refused" {
   expect mistake_after("penalty 3", "penalty -3")
     == "2: '-3' isn't a whole number of points from 0 to 999999999"
   expect mistake_after("finish F", "finish F\nstart F") == "5: this is a second 'start' line"
+}
+
+test "mistakes in the pace are refused" {
+  expect mistake_after("penalty 3", "penalty 3\npace 0:01") == "accepted"
+  expect mistake_after("penalty 3", "penalty 3\npace") == "3: expected 'pace TIME'"
+  expect mistake_after("penalty 3", "penalty 3\npace 7:00\npace 7:00")
+    == "4: this is a second 'pace' line"
+  word = each("0:00", "7", "-7:00", "277777:46:40")
+  expect mistake_after("penalty 3", "penalty 3\npace {word}")
+    == "3: '{word}' isn't a pace such as 7:00, from 0:01 to 277777:46:39"
 }
 
 test "mistakes in the controls are refused" {
@@ -120,9 +133,21 @@ test "mistakes in the table are refused" {
     == "8: the time from 'top' to itself has to be - or 0:00"
 }
 
-fn read_or_refuse(file: Str) -> Sheet? {
-  course = parse(file) catch _ { return none }
-  sheet_of(course)
+fn read_or_refuse(file: Str, runner_pace: Pace? = none) -> Sheet? {
+  sheet_of(parse(file), runner_pace) catch _ { none }
+}
+
+test "a table's times are scaled to any pace" (seed: u32, is_loop: Bool, scale: Scale) {
+  var rng = random.new(seed)
+  control_count = rng.below(5)
+  var sheet = sheets.draw(edit rng, control_count, is_loop, scale)
+  sheet.pace = sheets.draw_pace(edit rng, scale)
+  lines = sheet.shuffled_lines(edit rng)
+  file = file_of(edit rng, lines)
+  expect read_or_refuse(file) == sheet
+
+  pace = sheets.draw_pace(edit rng, scale)
+  expect read_or_refuse(file, pace) == plain_reader.read_sheet(file, pace)
 }
 
 test "a file with a damaged byte is refused, or read just as it stands" (

@@ -1,4 +1,4 @@
-// score-course FILE
+// score-course [--pace TIME] FILE
 //
 // Reads a course, and prints its best route.
 import cli
@@ -8,13 +8,23 @@ import ./course_file
 import ./report
 import ./scoring
 import ./search
+import ./times { Pace }
 
 // Finds the highest-scoring route around an orienteering score course.
 data Options {
   file: cli.FileOrDash,  // the course file, or - for standard input
+  pace: PaceOption?,     // solve it for a runner who takes this long for a flat kilometre
 }
 
-Options is cli.Cli { file as "FILE" }
+Options is cli.Cli { file as "FILE", pace as "--pace TIME" }
+
+data PaceOption { seconds: Pace }
+
+PaceOption is Shown, FromText {
+  misfit = "must be a time of at least 0:01, such as 9:00"
+  fn text(self) -> Text { times.format(@seconds) }
+  fn read(text: Str) -> PaceOption? { PaceOption { seconds: try times.parse_pace(text) } }
+}
 
 table Exit    | code: u8 {
   bad_course  | 1
@@ -33,9 +43,14 @@ fn main() -> u8 {
   }
 
   text = bytes.utf8() else return complain(:bad_course, "the course isn't UTF-8 text")
-  course = course_file.parse(text) catch mistake {
+  plan = course_file.parse(text) catch mistake {
     place = if mistake.line_number is some(number) { "line {number}: " } else { "" }
     return complain(:bad_course, "{place}{mistake.message}")
+  }
+
+  runner_pace = options.pace?.seconds
+  course = plan.course_at(runner_pace) catch refusal {
+    return complain(:bad_course, refusal.message())
   }
 
   card = scoring.score(course, search.best_route(course))

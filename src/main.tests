@@ -166,6 +166,45 @@ test "what can't be read gets a message, an exit code and no route" with scenari
   })
 }
 
+test "--pace scales the legs, and leaves the limit and the penalty" with scenarios {
+  with_tool(() => {
+    expect run_command("--pace 6:30 -", input: "pace 6:00\n" + spur("10:00", 5)).stdout == """
+      Place    Leg  Arrival  Points
+      hut              0:00
+      saddle  3:15     3:15      10
+      top     4:20     7:35      30
+      saddle  1:05     8:40       0  already scored
+      hut     2:10    10:50
+
+      Time       10:50  limit 10:00
+      Points        40
+      Penalty        5  0:50 late: 1 started minute at 5
+      Net score     35
+
+      """
+    expect run_command("-", input: "pace 6:00\n" + spur("10:00", 5)) == run_command("spur")
+  })
+}
+
+test "--pace is refused if the file has no pace, or if a leg gets too long" with scenarios {
+  with_tool(() => {
+    expect run_command("--pace 8:00 spur")
+      == refusal(1, "there's no line 'pace TIME', which --pace needs")
+    expect run_command("--pace 50000:00 -", input: "pace 0:01\n" + spur("10:00", 5))
+      == refusal(1, "the leg from 'top' to 'hut' takes more than 277777:46:39")
+  })
+}
+
+test "a --pace that isn't a time of at least 0:01 is a wrong command line" with scenarios {
+  with_tool(() => {
+    for value in ["0:00", "9", "9:60", "-9:00", "fast", "277777:46:40", ""] {
+      run = run_command("spur --pace={value}")
+      expect run.exit_code == 2 and run.stdout == ""
+      expect run.stderr.contains("must be a time of at least 0:01")
+    }
+  })
+}
+
 test "a reader that goes away ends the tool with 141" with scenarios {
   with_tool(() => {
     process = start_command("spur")

@@ -2,8 +2,8 @@
 // must never share its code or its limits.
 import ./sheets { Sheet }
 
-// Returns none if the file has a mistake.
-pub fn read_sheet(file: Str) -> Sheet? {
+// Returns the course with its times at the pace in use, or none if it has to be refused.
+pub fn read_sheet(file: Str, runner_pace: Int? = none) -> Sheet? {
   lines = file.lines().map(line => words_of(line.cut('#').0)).filter(words => words.size > 0)
   var sheet = Sheet {
     limit: try read_time(try setting(lines, "limit")),
@@ -22,13 +22,17 @@ pub fn read_sheet(file: Str) -> Sheet? {
   places = sheet.places().sorted()
   if sheet.controls.size > 18 or Set.of(places).size != places.size { return none }
 
+  pace_lines = following(lines, "pace").size
+  if pace_lines > 0 { sheet.pace = try read_time(try setting(lines, "pace")) }
+  if sheet.pace == 0 { return none }
+
   [columns] = following(lines, "to") else return none
   rows = following(lines, "from")
   if columns.sorted() != places or rows.any(row => row.size != 1 + places.size) { return none }
   if rows.map(row => row[0]).sorted() != places { return none }
 
-  // The four settings, the heading, the controls and the rows are all that there may be.
-  if lines.size != 5 + sheet.controls.size + rows.size { return none }
+  // The four settings, the pace, the heading, the controls and the rows are all that there may be.
+  if lines.size != 5 + pace_lines + sheet.controls.size + rows.size { return none }
 
   for row in rows {
     for column, place in columns {
@@ -39,7 +43,20 @@ pub fn read_sheet(file: Str) -> Sheet? {
     }
   }
 
+  if runner_pace is some(pace) {
+    file_pace = try sheet.pace
+    for _, edit seconds in sheet.legs { seconds = try scaled(seconds, pace, file_pace) }
+    sheet.pace = pace
+  }
+
   sheet
+}
+
+// Multiplies, divides and rounds up. Returns none if that's too long for a leg.
+fn scaled(amount: Int, times: Int, over: Int) -> Int? {
+  product = i128(amount) * times
+  rounded = product / over + if product % over > 0 { 1 } else { 0 }
+  in_range(try Int.of(rounded))
 }
 
 pub fn words_of(line: Str) -> List<Text> { line.words().map(word => Text(word)) }

@@ -11,6 +11,7 @@ pub data Sheet {
   start: Text,
   finish: Text,
   controls: List<(Text, Int)>,  // in the order that they're listed
+  pace: Int? = none,
   legs: Map<(Text, Text), Int>,
 }
 
@@ -38,7 +39,7 @@ pub table Scale | step: Int | longest: Int | most_points: Int {
 // Many of these could be mistaken for each other, or for a keyword, a time or a number.
 const names: List<Text> = [
   "a", "A", "aa", "ab", "Å", "山", "0", "1", "01", "31", "1:00", "-", "to", "from", "start",
-  "finish", "control", "limit", "penalty", "Time", "Place", "run", "old-mill", "St.Olaf's",
+  "finish", "control", "limit", "penalty", "Time", "Place", "run", "old-mill", "St.Olaf's", "pace",
 ]
 
 pub fn draw(edit rng: Rng, control_count: Size, is_loop: Bool, scale: Scale) -> Sheet {
@@ -70,6 +71,8 @@ fn draw_time(edit rng: Rng, scale: Scale) -> Int {
   rng.between(0, scale.longest / scale.step) * scale.step
 }
 
+pub fn draw_pace(edit rng: Rng, scale: Scale) -> Int { max(draw_time(edit rng, scale), 1) }
+
 pub fn pick(edit rng: Rng, choices: [Text]) -> Text { choices[rng.below(choices.size)] }
 
 pub fn in_minutes(seconds: Int) -> Text { "{seconds / 60}:{(seconds % 60).zero_pad(2)}" }
@@ -89,6 +92,7 @@ pub fn Sheet.shuffled_lines(self, edit rng: Rng) -> List<List<Text>> {
     ["finish", @finish],
     [Text("to")] + columns,
   ]
+  if @pace is some(pace) { lines.push(["pace", in_minutes(pace)]) }
   for origin in @places() {
     var row: List<Text> = ["from", origin]
     for place in columns {

@@ -1,6 +1,9 @@
 // Reads and writes times as a stopwatch shows them.
 import ./course { Seconds, max_number }
 
+// The seconds that a runner takes for a flat kilometre.
+pub type Pace = Int where 1 <= it <= max_number
+
 // Reads M:SS, with any number of minutes, or H:MM:SS. A bare number could mean minutes or seconds,
 // so it's refused.
 pub fn parse(text: Str) -> Seconds? {
@@ -14,6 +17,8 @@ pub fn parse(text: Str) -> Seconds? {
 
   Seconds.of(seconds)
 }
+
+pub fn parse_pace(text: Str) -> Pace? { Pace.of(try parse(text)) }
 
 fn leading_part(digits: Str) -> Int? { digits.parse_digits_max(10, max_number) }
 
@@ -38,6 +43,8 @@ expect parse("4:05") == 245
 expect parse("90:00") == 5400
 expect parse("1:30:01") == 5401
 expect parse("277777:46:39") == max_number
+expect parse_pace("0:01") == 1
+expect parse_pace("0:00") is none
 expect [0, 59, 3599, 3600].map(seconds => format(seconds)) == ["0:00", "0:59", "59:59", "1:00:00"]
 
 test "anything else is refused" {

@@ -1,0 +1,64 @@
+// A course as its file gives it, and the times that a runner of any pace takes on it.
+import ./course { Course, Points, Seconds, max_controls, max_number, max_places }
+import ./times { Pace }
+
+// The places are numbered as in a Course.
+pub data Plan {
+  names: List<Text>,
+  values: List<Points>,
+  start: Int,
+  finish: Int,
+  limit: Seconds,
+  penalty_per_minute: Points,
+  pace: Pace?,  // at which the legs were timed
+  legs: List<List<Seconds>>,
+}
+  where values.size <= max_controls,
+    names.size <= max_places,
+    values.size <= start < names.size,
+    values.size <= finish < names.size,
+    legs.size == names.size,
+    every row in legs { row.size == names.size }
+
+pub type Refusal = no_pace | too_long(origin: Text, destination: Text)
+
+pub fn Refusal.message(self) -> Text {
+  match self {
+    :no_pace => "there's no line 'pace TIME', which --pace needs"
+    :too_long(origin, destination) =>
+      "the leg from '{origin}' to '{destination}' takes more than {times.format(max_number)}"
+  }
+}
+
+// Returns the course for a runner of this pace, or of the file's if it's none.
+pub fn Plan.course_at(self, runner_pace: Pace?) -> Course {
+  if runner_pace is not none and @pace is none { fail Refusal.no_pace }
+
+  var legs = List<List<Seconds>>()
+  for origin, planned in @legs {
+    var row = List<Seconds>()
+    for destination, leg in planned {
+      seconds = Seconds.of(@seconds_for(leg, runner_pace))
+        else fail Refusal.too_long(@names[origin], @names[destination])
+      row.push(seconds)
+    }
+
+    legs.push(row)
+  }
+
+  Course {
+    names: @names,
+    values: @values,
+    start: @start,
+    finish: @finish,
+    limit: @limit,
+    penalty_per_minute: @penalty_per_minute,
+    legs,
+  }
+}
+
+fn Plan.seconds_for(self, leg: Seconds, runner_pace: Pace?) -> Int {
+  file_pace = @pace else return leg
+  pace = runner_pace else file_pace
+  (leg * pace).ceil_div(file_pace)
+}
