@@ -1,6 +1,6 @@
 // Reads a course file, whose layout README.md describes.
 import ./course { Points, Seconds, max_controls, max_number }
-import ./plan { Plan }
+import ./plan { Leg, Plan }
 import ./times { Pace }
 
 // A mistake that's something left out has no line.
@@ -49,12 +49,12 @@ spec fn lists(line: Line, name: Text, value: Int) -> Bool {
   line.words.size == 2 and line.words[0] == name and line.words[1].parse_digits(10) == value
 }
 
-spec fn has_row(names: [Text], legs: [List<Seconds>], heading: Line, line: Line) -> Bool {
+spec fn has_row(names: [Text], legs: [List<Leg>], heading: Line, line: Line) -> Bool {
   any origin, row in legs { is_row(names, heading, line, origin, row) }
 }
 
 // The line is the origin's, and the time to each place is the one below that place's name.
-spec fn is_row(names: [Text], heading: Line, line: Line, origin: Int, row: [Seconds]) -> Bool {
+spec fn is_row(names: [Text], heading: Line, line: Line, origin: Int, row: [Leg]) -> Bool {
   0 <= origin < names.size
     and row.size == names.size
     and line.words.size == 1 + heading.words.size
@@ -66,7 +66,8 @@ spec fn is_row(names: [Text], heading: Line, line: Line, origin: Int, row: [Seco
     }
 }
 
-spec fn is_cell(word: Text, is_to_itself: Bool, seconds: Int) -> Bool {
+spec fn is_cell(word: Text, is_to_itself: Bool, leg: Leg) -> Bool {
+  :given(seconds) = leg else return false
   if is_to_itself {
     seconds == 0 and (word == "-" or times.parse(word) == 0)
   } else {
@@ -183,7 +184,7 @@ fn read_controls(lines: [Line], start: Str, finish: Str) -> List<Control> {
 }
 
 // The table's rows and columns may be in any order. The result's are in the order of `names`.
-fn read_legs(lines: [Line], names: [Text]) -> List<List<Seconds>> {
+fn read_legs(lines: [Line], names: [Text]) -> List<List<Leg>> {
   proved require are_distinct(names)
   claim if succeeds {
     result.size == names.size and every row in result { row.size == names.size }
@@ -201,7 +202,7 @@ fn read_legs(lines: [Line], names: [Text]) -> List<List<Seconds>> {
 
   heading = only_line(lines, :heading)
   columns = read_columns(heading, names)
-  var rows = Map<Int, List<Seconds>>()
+  var rows = Map<Int, List<Leg>>()
   for at, line in lines {
     invariant every place, row in rows { 0 <= place < names.size and row.size == names.size }
     invariant every earlier in lines[..at] {
@@ -217,7 +218,7 @@ fn read_legs(lines: [Line], names: [Text]) -> List<List<Seconds>> {
     rows[origin] = read_row(line, origin, columns)
   }
 
-  var legs = List<List<Seconds>>()
+  var legs = List<List<Leg>>()
   for origin, name in names {
     row = rows.get(origin)
       else fail Mistake { line_number: none, message: "there's no 'from' line for '{name}'" }
@@ -260,7 +261,7 @@ fn read_columns(heading: Line, names: [Text]) -> List<Int> {
   columns
 }
 
-fn read_row(line: Line, origin: Int, columns: [Int]) -> List<Seconds> {
+fn read_row(line: Line, origin: Int, columns: [Int]) -> List<Leg> {
   proved require line.words.size > 0, every column in columns { 0 <= column < columns.size }
   claim if succeeds {
     result.size == columns.size and line.words.size == 1 + columns.size
@@ -277,13 +278,13 @@ fn read_row(line: Line, origin: Int, columns: [Int]) -> List<Seconds> {
     fail line.mistake("expected {columns.size.with_noun("time", "times")}, but found {cells.size}")
   }
 
-  var row = List<Seconds>()
+  var row = List<Leg>()
   for destination, column in columns {
     cell = cells[column]
     if destination != origin {
-      row.push(line.time(cell))
+      row.push(:given(line.time(cell)))
     } else if cell == "-" or times.parse(cell) == 0 {
-      row.push(0)
+      row.push(:given(0))
     } else {
       fail line.mistake("the time from '{line.words[0]}' to itself has to be - or 0:00")
     }

@@ -1,6 +1,11 @@
 // A course as its file gives it, and the times that a runner of any pace takes on it.
 import ./course { Course, Points, Seconds, max_controls, max_number, max_places }
+import ./terrain { FlatMetres }
 import ./times { Pace }
+
+pub type Leg =
+  | given(Seconds)  // a time at the file's pace
+  | estimated(FlatMetres)
 
 // The places are numbered as in a Course.
 pub data Plan {
@@ -10,15 +15,18 @@ pub data Plan {
   finish: Int,
   limit: Seconds,
   penalty_per_minute: Points,
-  pace: Pace?,  // at which the legs were timed
-  legs: List<List<Seconds>>,
+  pace: Pace?,
+  legs: List<List<Leg>>,
 }
   where values.size <= max_controls,
     names.size <= max_places,
     values.size <= start < names.size,
     values.size <= finish < names.size,
     legs.size == names.size,
-    every row in legs { row.size == names.size }
+    every row in legs { row.size == names.size },
+    pace is not none or every row in legs {
+      every leg in row { leg is :given(_) }
+    }
 
 pub type Refusal = no_pace | too_long(origin: Text, destination: Text)
 
@@ -57,8 +65,17 @@ pub fn Plan.course_at(self, runner_pace: Pace?) -> Course {
   }
 }
 
-fn Plan.seconds_for(self, leg: Seconds, runner_pace: Pace?) -> Int {
-  file_pace = @pace else return leg
+fn Plan.seconds_for(self, leg: Leg, runner_pace: Pace?) -> Int {
+  file_pace = @pace else {
+    :given(seconds) = leg else panic("only a plan with a pace has estimates")
+    return seconds
+  }
+
   pace = runner_pace else file_pace
-  (leg * pace).ceil_div(file_pace)
+  match leg {
+    :given(seconds) => (seconds * pace).ceil_div(file_pace)
+
+    // The product may not fit in 64 bits, but a thousandth of it does.
+    :estimated(metres) => metres.mul_div(pace, 1000, :ceiling) else never
+  }
 }
