@@ -52,15 +52,38 @@ pipe ends the command quietly, with 141.
 If a detour is quicker than a direct leg, the route takes it. A control that it passes again is
 marked `already scored`, and the start or the finish on the way is marked `run past`.
 
+## A map in place of the table
+
+    pace 7:00
+    climb 10
+    at Start 0 0 100
+    at Bridge 300 400 95
+    at Summit 600 1100 160
+    at Finish 100 -50 102
+    leg Summit Finish 6:40
+
+A file with any `climb`, `at` or `leg` line is a map. It needs one `pace`, one `climb`, and one `at`
+for every place, and can't have `to` or `from` lines.
+
+- `pace` is the time for a flat kilometre, at least `0:01`.
+- `climb 10` says that a metre of ascent costs as much as 10 on the flat. It's a whole number from 0
+  to 999.
+- `at` gives a place's east, north and height, in whole metres from -9,999,999 to 9,999,999.
+- `leg` gives a time that was taken at the file's pace, from one place to another. It replaces the
+  estimate in that direction only, whether it's quicker or slower. A direction can have only one.
+
+Every other leg is estimated. That takes the straight distance by east and north, to the nearest
+metre, and adds `climb` times the metres by which the leg ends higher than it starts. Descent counts
+nothing. The sum is run at the pace, and rounded up to a whole second.
+
 ## Another runner's pace
 
-A line such as `pace 7:00` says what pace the file's times were taken at. It's the time for a flat
-kilometre, and at least `0:01`. Then `--pace 9:00` solves the course for another runner. Each given
-time is multiplied by the new pace, divided by the file's, and rounded up to a whole second. The
-limit and the penalty stay.
+`--pace 9:00` solves the course for another runner. Estimates are worked out afresh at that pace.
+Each given time, from a `leg` line or a table, is multiplied by the new pace, divided by the file's,
+and rounded up to a whole second. The limit and the penalty stay. A file with a table needs a `pace`
+line for this, which says what pace it was timed at.
 
-The course is refused if `--pace` is given and the file has no `pace` line, or if any leg comes to
-more than 999,999,999 seconds.
+A course is refused if any leg comes to more than 999,999,999 seconds at the pace in use.
 
 ## What's proved, and what's tested
 

@@ -1,6 +1,9 @@
 // Reads a course file, whose layout README.md describes.
+part map_lines
+
 import ./course { Points, Seconds, max_controls, max_number }
 import ./plan { Leg, Plan }
+import ./terrain { Climb, Coordinate, Position, max_climb, max_coordinate }
 import ./times { Pace }
 
 // A mistake that's something left out has no line.
@@ -15,6 +18,9 @@ table Kind | keyword: Str | layout: Str {
   heading  | "to"         | "to NAME NAME ..."
   row      | "from"       | "from NAME TIME TIME ..."
   pace     | "pace"       | "pace TIME"
+  climb    | "climb"      | "climb METRES"
+  at       | "at"         | "at NAME EAST NORTH HEIGHT"
+  leg      | "leg"        | "leg NAME NAME TIME"
 }
 
 // `words` are the ones that follow the keyword.
@@ -42,11 +48,25 @@ spec fn is_true_of(plan: Plan, line: Line, lines: [Line]) -> Bool {
       if heading.kind == :heading { has_row(plan.names, plan.legs, heading, line) }
     }
     :pace => line.words is [word] and times.parse(word) is some(pace) and plan.pace == pace
+    :climb | :at => plan.pace is not none
+    :leg => any origin, row in plan.legs {
+      any destination, leg in row {
+        times_leg(line, plan.names[origin], plan.names[destination], leg)
+      }
+    }
   }
 }
 
 spec fn lists(line: Line, name: Text, value: Int) -> Bool {
   line.words.size == 2 and line.words[0] == name and line.words[1].parse_digits(10) == value
+}
+
+spec fn times_leg(line: Line, origin: Text, destination: Text, leg: Leg) -> Bool {
+  :given(seconds) = leg else return false
+  line.words.size == 3
+    and line.words[0] == origin
+    and line.words[1] == destination
+    and times.parse(line.words[2]) == seconds
 }
 
 spec fn has_row(names: [Text], legs: [List<Leg>], heading: Line, line: Line) -> Bool {
@@ -97,6 +117,15 @@ fn read_plan(lines: [Line]) -> Plan {
   names.push(start)
   if finish != start { names.push(finish) }
 
+  pace = read_pace(lines)
+  legs = if lines.first_where(line => line.kind is :climb | :at | :leg) is some(first) {
+    refuse_table(lines, first)
+    if pace is none { fail Kind.pace.missing() }
+    read_map(lines, names)
+  } else {
+    read_legs(lines, names)
+  }
+
   Plan {
     names,
     values: controls.map(control => control.value),
@@ -104,8 +133,8 @@ fn read_plan(lines: [Line]) -> Plan {
     finish: names.size - 1,
     limit,
     penalty_per_minute,
-    pace: read_pace(lines),
-    legs: read_legs(lines, names),
+    pace,
+    legs,
   }
 }
 
@@ -135,7 +164,7 @@ fn only_line(lines: [Line], kind: Kind) -> Line {
   }
 
   match lines.filter(line => line.kind == kind) {
-    [] => fail Mistake { line_number: none, message: "there's no line '{kind.layout}'" }
+    [] => fail kind.missing()
     [line] => line
     [_, second, ..] => fail second.mistake("this is a second '{kind.keyword}' line")
   }
@@ -291,6 +320,10 @@ fn read_row(line: Line, origin: Int, columns: [Int]) -> List<Leg> {
   }
 
   row
+}
+
+fn Kind.missing(self) -> Mistake {
+  Mistake { line_number: none, message: "there's no line '{@layout}'" }
 }
 
 fn Line.only_word(self) -> Text {

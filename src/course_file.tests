@@ -74,9 +74,9 @@ test "each time and value lands on its leg or control, however the file is shuff
   }
 }
 
-// What's said about the hill's file once some of its text is replaced.
-fn mistake_after(before: Str, after: Str) -> Text {
-  _ = parse(hill.replace(before, after)) catch mistake {
+// What's said about a file once some of its text is replaced.
+fn mistake_after(before: Str, after: Str, file: Str = hill) -> Text {
+  _ = parse(file.replace(before, after)) catch mistake {
     return if mistake.line_number is some(n) { "{n}: {mistake.message}" } else { mistake.message }
   }
 
@@ -85,7 +85,7 @@ fn mistake_after(before: Str, after: Str) -> Text {
 
 test "mistakes in the settings are refused" {
   expect mistake_after("limit", "limt")
-    == "1: 'limt' isn't one of: limit, penalty, start, finish, control, to, from, pace"
+    == "1: 'limt' isn't one of: limit, penalty, start, finish, control, to, from, pace, climb, at, leg"
   expect mistake_after("limit 10:00", "") == "there's no line 'limit TIME'"
   expect mistake_after("10:00", "10 minutes") == "1: expected 'limit TIME'"
   expect mistake_after("10:00", "10")
@@ -131,6 +131,75 @@ test "mistakes in the table are refused" {
     == "8: '-' isn't a time such as 4:05 or 1:30:00, up to 277777:46:39"
   expect mistake_after("2:00 -", "2:00 0:01")
     == "8: the time from 'top' to itself has to be - or 0:00"
+}
+
+const hill_map = """
+  limit 10:00
+  penalty 3
+  start S
+  finish F
+  control top 30
+  pace 7:00
+  climb 10
+  at S 0 0 -5
+  at top -300 400 25
+  at F 0 400 0
+  leg top F 9:00
+  leg S F 0:00
+  """
+
+test "a map's legs are estimated, except in the directions that were timed" {
+  plan = parse(each(hill_map, hill_map.lines().reversed().join("\n")))
+  expect plan.names == ["top", "S", "F"] and plan.pace == 420
+  expect plan.legs == [
+    [:estimated(0), :estimated(500), :given(540)],
+    [:estimated(800), :estimated(0), :given(0)],
+    [:estimated(550), :estimated(400), :estimated(0)],
+  ]
+}
+
+fn map_mistake_after(before: Str, after: Str) -> Text { mistake_after(before, after, hill_map) }
+
+test "a map needs one pace and one climb" {
+  expect map_mistake_after("pace 7:00", "") == "there's no line 'pace TIME'"
+  expect map_mistake_after("climb 10", "") == "there's no line 'climb METRES'"
+  expect map_mistake_after("climb 10", "climb") == "7: expected 'climb METRES'"
+  expect map_mistake_after("climb 10", "climb 10\nclimb 10") == "8: this is a second 'climb' line"
+  expect map_mistake_after("climb 10", each("climb 0", "climb 999")) == "accepted"
+  word = each("1000", "-1", "+1", "7.5")
+  expect map_mistake_after("climb 10", "climb {word}")
+    == "7: '{word}' isn't a whole number from 0 to 999"
+}
+
+test "mistakes in the positions are refused" {
+  expect map_mistake_after("at F", "# at F") == "there's no 'at' line for 'F'"
+  expect map_mistake_after("at F", "at S") == "10: this is a second 'at' line for 'S'"
+  expect map_mistake_after("at F", "at G") == "10: 'G' isn't the start, the finish or a control"
+  expect map_mistake_after(" 25", "") == "9: expected 'at NAME EAST NORTH HEIGHT'"
+  expect map_mistake_after("-300 400 25", "-9999999 9999999 -0") == "accepted"
+  word = each("10000000", "-10000000", "+1", "--1", "-", "1.5", "1,000", "99999999999999999999")
+  expect map_mistake_after(each("-300", "400", "25"), word)
+    == "9: '{word}' isn't a whole number of metres from -9999999 to 9999999"
+}
+
+test "mistakes in the timed legs are refused" {
+  expect map_mistake_after("leg S F", "leg F top") == "accepted"
+  expect map_mistake_after("leg S F", "leg top F")
+    == "12: this is a second 'leg' line from 'top' to 'F'"
+  expect map_mistake_after("leg S F", "leg S S") == "12: there can't be a leg from 'S' to itself"
+  expect map_mistake_after("leg S F", each("leg G F", "leg S G"))
+    == "12: 'G' isn't the start, the finish or a control"
+  expect map_mistake_after("leg S F", "leg S") == "12: expected 'leg NAME NAME TIME'"
+  expect map_mistake_after("9:00", "9")
+    == "11: '9' isn't a time such as 4:05 or 1:30:00, up to 277777:46:39"
+}
+
+test "a file can't have both a map and a table" {
+  (keyword, rest) = each(("climb", "10"), ("at", "S 0 0 0"), ("leg", "S F 1:00"))
+  expect mistake_after("6:30 0:00", "6:30 0:00\n{keyword} {rest}")
+    == "6: a map can't have a 'to' line, and the '{keyword}' on line 10 makes this file a map"
+  expect map_mistake_after("leg S F 0:00", "from S - 6:00 1:00")
+    == "12: a map can't have a 'from' line, and the 'climb' on line 7 makes this file a map"
 }
 
 fn read_or_refuse(file: Str, runner_pace: Pace? = none) -> Sheet? {
