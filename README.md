@@ -74,7 +74,8 @@ for every place, and can't have `to` or `from` lines.
 
 Every other leg is estimated. That takes the straight distance by east and north, to the nearest
 metre, and adds `climb` times the metres by which the leg ends higher than it starts. Descent counts
-nothing. The sum is run at the pace, and rounded up to a whole second.
+nothing. The sum is run at the pace, and rounded up to a whole second. The report marks an estimate, as
+in `~3:30`. To see one, try examples/map.course.
 
 ## Another runner's pace
 

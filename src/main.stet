@@ -54,7 +54,7 @@ fn main() -> u8 {
   }
 
   card = scoring.score(course, search.best_route(course))
-  io.with_stdout(add => add(report.format(course, card))) catch e {
+  io.with_stdout(add => add(report.format(plan, course, card))) catch e {
     return complain(:output_lost, "the output is incomplete: {e.text()}")
   }
 

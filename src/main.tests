@@ -26,9 +26,9 @@ fn with_tool(scene: fn()) {
   scenarios.run(main, autostart: false, files: [("spur", spur("10:00", 5))], scene)
 }
 
-fn expect_report(course: Str, report: Str) {
+fn expect_report(course: Str, report: Str, options: Str = "") {
   with_tool(() => {
-    expect run_command("-", input: course) == CommandResult { stdout: "{report}\n" }
+    expect run_command("{options} -", input: course) == CommandResult { stdout: "{report}\n" }
   })
 }
 
@@ -128,6 +128,88 @@ test "a route that passes the finish, and ends below zero" with scenarios {
     """)
 }
 
+const summit_map = """
+  limit 25:00
+  penalty 3
+  start Start
+  finish Finish
+  control Bridge 10
+  control Summit 50
+  control Marsh 20
+  pace 7:00
+  climb 10
+  at Start 0 0 100
+  at Bridge 300 400 95
+  at Summit 600 1100 160
+  at Marsh -250 700 90
+  at Finish 100 -50 102
+  leg Summit Finish 6:40
+  leg Start Marsh 8:00
+  """
+
+test "a map's estimates are marked, and a leg that was timed isn't" with scenarios {
+  expect_report(summit_map, """
+    Place      Leg  Arrival  Points
+    Start              0:00
+    Bridge   ~3:30     3:30      10
+    Marsh    ~4:23     7:53      20
+    Summit  ~11:29    19:22      50
+    Finish    6:40    26:02
+
+    Time       26:02  limit 25:00
+    Points        80
+    Penalty        6  1:02 late: 2 started minutes at 3
+    Net score     74
+    """)
+}
+
+test "a slower runner gets a map's estimates afresh, and its timed legs scaled" with scenarios {
+  report = """
+    Place      Leg  Arrival  Points
+    Start              0:00
+    Bridge   ~4:35     4:35      10
+    Summit  ~12:57    17:32      50
+    Finish    8:44    26:16
+
+    Time       26:16  limit 25:00
+    Points        60
+    Penalty        6  1:16 late: 2 started minutes at 3
+    Net score     54
+    """
+  expect_report(summit_map, report, options: "--pace 9:10")
+}
+
+test "a route goes round by estimates where the timed leg is slower" with scenarios {
+  course = """
+    leg 32 Hut 20:00
+    leg Hut 32 20:00
+    penalty 5
+    pace 6:00
+    limit 15:00
+    control 31 20
+    at 32 512000 6700900 7
+    climb 8
+    control 32 40
+    start Hut
+    at Hut 512000 6700000 -3
+    at 31 512301 6700402 12
+    finish Hut
+    """
+  expect_report(course, """
+    Place    Leg  Arrival  Points
+    Hut              0:00
+    31     ~3:44     3:44      20
+    32     ~3:30     7:14      40
+    31     ~3:44    10:58       0  already scored
+    Hut    ~3:01    13:59
+
+    Time       13:59  limit 15:00
+    Points        60
+    Penalty        0  on time
+    Net score     60
+    """)
+}
+
 test "a drawn course's printed route replays against its file, and is the best" (
   seed: u32,
   is_loop: Bool,
@@ -192,6 +274,33 @@ test "--pace is refused if the file has no pace, or if a leg gets too long" with
       == refusal(1, "there's no line 'pace TIME', which --pace needs")
     expect run_command("--pace 50000:00 -", input: "pace 0:01\n" + spur("10:00", 5))
       == refusal(1, "the leg from 'top' to 'hut' takes more than 277777:46:39")
+  })
+}
+
+test "a map is refused if a place isn't on it" with scenarios {
+  with_tool(() => {
+    expect run_command("-", input: summit_map.replace("at Marsh -250 700 90\n", ""))
+      == refusal(1, "there's no 'at' line for 'Marsh'")
+  })
+}
+
+test "an estimate that's too long is refused, unless a pace or a leg mends it" with scenarios {
+  course = """
+    limit 1:00:00
+    penalty 1
+    start Valley
+    finish Peak
+    pace 7:00
+    climb 999
+    at Valley 0 0 0
+    at Peak 0 0 9999999
+    """
+  with_tool(() => {
+    expect run_command("-", input: course)
+      == refusal(1, "the leg from 'Valley' to 'Peak' takes more than 277777:46:39")
+    expect run_command("--pace 0:01 -", input: course).stdout.contains("Peak    ~2775:00:00")
+    expect run_command("-", input: course + "\nleg Valley Peak 5:00").stdout
+      .contains("Peak    5:00")
   })
 }
 

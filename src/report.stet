@@ -1,23 +1,26 @@
 // Lays out a scorecard for the course planner.
 import unicode
 import ./course { Course }
+import ./plan { Plan }
 import ./scoring { Scorecard }
 import ./times
 
-pub fn format(course: Course, card: Scorecard) -> Text {
-  "{route_table(course, card)}\n{totals(course, card)}"
+// `course` is the plan's, at the pace in use.
+pub fn format(plan: Plan, course: Course, card: Scorecard) -> Text {
+  "{route_table(plan, course, card)}\n{totals(course, card)}"
 }
 
-fn route_table(course: Course, card: Scorecard) -> Text {
+fn route_table(plan: Plan, course: Course, card: Scorecard) -> Text {
   var rows: List<List<Text>> = [
     ["Place", "Leg", "Arrival", "Points"],
     [course.names[course.start], "", times.format(0)],
   ]
-  var departure = 0
+  var here = course.start, departure = 0
   for at, arrival in card.arrivals {
+    mark = if plan.legs[here][arrival.place] is :estimated(_) { "~" } else { "" }
     var row: List<Text> = [
       course.names[arrival.place],
-      times.format(arrival.seconds - departure),
+      "{mark}{times.format(arrival.seconds - departure)}",
       times.format(arrival.seconds),
     ]
     if course.is_control(arrival.place) {
@@ -29,6 +32,7 @@ fn route_table(course: Course, card: Scorecard) -> Text {
     }
 
     rows.push(row)
+    here = arrival.place
     departure = arrival.seconds
   }
 
