@@ -1,7 +1,7 @@
 import random
 import ./course { Course }
 import ./plain_reader
-import ./sheets { Scale, Sheet, file_of, pick }
+import ./sheets { Form, Scale, Sheet, file_of, pick }
 
 const hill = """
   limit 10:00
@@ -45,9 +45,13 @@ test "the start may be the finish, and there needn't be controls" {
 
 fn sheet_of(plan: Plan, runner_pace: Pace? = none) -> Sheet {
   course = plan.course_at(runner_pace)
-  var legs = Map<(Text, Text), Int>()
+  var legs = Map<(Text, Text), Int>(), estimates = Set<(Text, Text)>()
   for origin, row in course.legs {
-    for place, seconds in row { legs[(course.names[origin], course.names[place])] = seconds }
+    for place, seconds in row {
+      ends = (course.names[origin], course.names[place])
+      legs[ends] = seconds
+      if place != origin and plan.legs[origin][place] is :estimated(_) { estimates.add(ends) }
+    }
   }
 
   Sheet {
@@ -58,6 +62,7 @@ fn sheet_of(plan: Plan, runner_pace: Pace? = none) -> Sheet {
     controls: List.filled_by(course.values.size, at => (course.names[at], Int(course.values[at]))),
     pace: if (runner_pace else plan.pace) is some(pace) { Int(pace) } else { none },
     legs,
+    estimates,
   }
 }
 
@@ -219,11 +224,28 @@ test "a table's times are scaled to any pace" (seed: u32, is_loop: Bool, scale: 
   expect read_or_refuse(file, pace) == plain_reader.read_sheet(file, pace)
 }
 
+test "a drawn map is accepted, and gets the plain reader's legs at any pace" (
+  seed: u32,
+  is_loop: Bool,
+  scale: Scale,
+) {
+  var rng = random.new(seed)
+  for control_count in [0, rng.between(1, 17), 18] {
+    lines = sheets.draw_lines(edit rng, control_count, is_loop, scale, :map)
+    file = file_of(edit rng, lines)
+    expect sheet_of(parse(file)) == plain_reader.read_sheet(file)
+
+    for pace in [rng.between(1, 100), sheets.draw_pace(edit rng, scale)] {
+      expect read_or_refuse(file, pace) == plain_reader.read_sheet(file, pace)
+    }
+  }
+}
+
 test "a file with a damaged byte is refused, or read just as it stands" (
   position: u16,
   new_byte: u8?,
 ) {
-  var bytes = copy hill.bytes
+  var bytes = copy each(hill, hill_map).bytes
   index = Int(position) % bytes.size
   if new_byte is some(byte) { bytes[index] = byte } else { bytes.truncate(index) }
   file = bytes.utf8_lossy()
@@ -240,8 +262,12 @@ test "a line or a word too few or too many is refused, and a bad line is named" 
 ) {
   var rng = random.new(seed)
   control_count = rng.below(4)
-  sound = sheets.draw(edit rng, control_count, is_loop, :fine).shuffled_lines(edit rng)
+  sound =
+    sheets.draw_lines(edit rng, control_count, is_loop, :fine, each(Form.plain_table, Form.map))
   for at, words in sound {
+    // A map needn't have any 'leg' lines.
+    if slip == :lost_line and words[0] == "leg" { continue }
+
     var lines = copy sound
     word = rng.below(words.size)
     match slip {
@@ -268,6 +294,7 @@ test "a line or a word too few or too many is refused, and a bad line is named" 
 const odd_words: List<Text> = [
   "", "#", "-", "x", "0", "007", "-1", "+1", "1.5", "1e3", "1_0", "999999999", "1000000000", "0:00",
   "0:00:00", "0:01", "0:1", "0:60", "0:60:00", "-0:01", "277777:46:39", "277777:46:40",
+  "999", "1000", "9999999", "-9999999", "10000000", "-10000000", "-0", "~1:00",
 ]
 
 test "a file with any word replaced is refused, or read just as it stands" (
@@ -276,7 +303,7 @@ test "a file with any word replaced is refused, or read just as it stands" (
 ) {
   var rng = random.new(seed)
   control_count = rng.below(3)
-  sound = sheets.draw(edit rng, control_count, is_loop, :fine).shuffled_lines(edit rng)
+  sound = sheets.draw_lines(edit rng, control_count, is_loop, :fine, each(Form.all))
   own_words = sound.flat_map(words => words)
   for at, words in sound {
     for word in 0..words.size {

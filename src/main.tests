@@ -4,7 +4,7 @@ import server/scenarios { CommandResult, run_command, start_command }
 import ./model
 import ./plain_reader { words_of }
 import ./replays
-import ./sheets { Scale }
+import ./sheets { Scale, Sheet }
 
 // The only quick way to the top and back is past the saddle. The round trip takes ten minutes.
 fn spur(limit: Str, penalty: Int) -> Text {
@@ -210,6 +210,17 @@ test "a route goes round by estimates where the timed leg is slower" with scenar
     """)
 }
 
+fn expect_best(run: CommandResult, sheet: Sheet) {
+  expect run.exit_code == 0 and run.stderr == ""
+
+  printed = run.stdout.lines().map(line => words_of(line))
+  gap = printed.find_where(row => row.is_empty()) else panic("a blank line ends the route")
+  replay = replays.run(sheet, printed[2..gap].map(row => row[0]))
+  expect printed == replay.report
+  expect replay.end == sheet.finish
+  expect replay.result == model.best(sheet.numbered())
+}
+
 test "a drawn course's printed route replays against its file, and is the best" (
   seed: u32,
   is_loop: Bool,
@@ -221,15 +232,22 @@ test "a drawn course's printed route replays against its file, and is the best" 
     sheet = sheets.draw(edit rng, control_count, is_loop, scale)
     lines = sheet.shuffled_lines(edit rng)
     scenarios.write_file("drawn", sheets.file_of(edit rng, lines))
-    run = run_command("drawn")
-    expect run.exit_code == 0 and run.stderr == ""
+    expect_best(run_command("drawn"), sheet)
+  })
+}
 
-    printed = run.stdout.lines().map(line => words_of(line))
-    gap = printed.find_where(row => row.is_empty()) else panic("a blank line ends the route")
-    replay = replays.run(sheet, printed[2..gap].map(row => row[0]))
-    expect printed == replay.report
-    expect replay.end == sheet.finish
-    expect replay.result == model.best(sheet.numbered())
+test "a drawn map's printed route at another pace replays, and is the best" (
+  seed: u32,
+  is_loop: Bool,
+) with scenarios {
+  var rng = random.new(seed)
+  with_tool(() => {
+    control_count = rng.between(0, 5)
+    lines = sheets.draw_lines(edit rng, control_count, is_loop, :fine, :map)
+    file = sheets.file_of(edit rng, lines)
+    pace = rng.between(1, 600)
+    sheet = plain_reader.read_sheet(file, pace) else panic("the map is sound")
+    expect_best(run_command("--pace {sheets.in_minutes(pace)} -", input: file), sheet)
   })
 }
 

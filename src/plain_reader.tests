@@ -24,32 +24,92 @@ pub fn read_sheet(file: Str, runner_pace: Int? = none) -> Sheet? {
 
   pace_lines = following(lines, "pace").size
   if pace_lines > 0 { sheet.pace = try read_time(try setting(lines, "pace")) }
-  if sheet.pace == 0 { return none }
+  if sheet.pace == 0 or (pace_lines == 0 and runner_pace is not none) { return none }
 
+  // Besides the settings and the controls, there may only be a map's lines, or only a table's.
+  map_lines = lines.count(words => words[0] is "climb" | "at" | "leg")
+  table_lines = lines.count(words => words[0] is "to" | "from")
+  if lines.size != 4 + pace_lines + sheet.controls.size + max(map_lines, table_lines) {
+    return none
+  }
+
+  sheet.legs = try if map_lines > 0 { read_timed(lines, places) } else { read_table(lines, places) }
+  if runner_pace is some(pace) {
+    for _, edit seconds in sheet.legs { seconds = try scaled(seconds, pace, try sheet.pace) }
+    sheet.pace = pace
+  }
+
+  if map_lines > 0 { with_estimates(sheet, lines) } else { sheet }
+}
+
+fn read_table(lines: [List<Text>], places: List<Text>) -> Map<(Text, Text), Int>? {
   [columns] = following(lines, "to") else return none
   rows = following(lines, "from")
   if columns.sorted() != places or rows.any(row => row.size != 1 + places.size) { return none }
   if rows.map(row => row[0]).sorted() != places { return none }
 
-  // The four settings, the pace, the heading, the controls and the rows are all that there may be.
-  if lines.size != 5 + pace_lines + sheet.controls.size + rows.size { return none }
-
+  var legs = Map<(Text, Text), Int>()
   for row in rows {
     for column, place in columns {
       cell = row[1 + column]
       seconds = if place == row[0] and cell == "-" { 0 } else { try read_time(cell) }
       if place == row[0] and seconds != 0 { return none }
-      sheet.legs[(row[0], place)] = seconds
+      legs[(row[0], place)] = seconds
     }
   }
 
-  if runner_pace is some(pace) {
-    file_pace = try sheet.pace
-    for _, edit seconds in sheet.legs { seconds = try scaled(seconds, pace, file_pace) }
-    sheet.pace = pace
+  legs
+}
+
+fn read_timed(lines: [List<Text>], places: [Text]) -> Map<(Text, Text), Int>? {
+  var legs = Map.of(places, place => ((place, place), 0))
+  for words in following(lines, "leg") {
+    [origin, place, time] = words else return none
+    if not places.has(origin) or not places.has(place) or legs.has((origin, place)) { return none }
+    legs[(origin, place)] = try read_time(time)
+  }
+
+  legs
+}
+
+// Fills in the legs that the sheet doesn't have yet.
+fn with_estimates(take sheet: Sheet, lines: [List<Text>]) -> Sheet? {
+  pace = try sheet.pace
+  climb = try read_number(try setting(lines, "climb"))
+  spots = following(lines, "at")
+  if climb > 999 or spots.any(spot => spot.size != 4) { return none }
+  if spots.map(spot => spot[0]).sorted() != sheet.places().sorted() { return none }
+
+  for from in spots {
+    for to in spots {
+      east = (try read_metres(to[1])) - (try read_metres(from[1]))
+      north = (try read_metres(to[2])) - (try read_metres(from[2]))
+      rise = (try read_metres(to[3])) - (try read_metres(from[3]))
+      if sheet.legs.has((from[0], to[0])) { continue }
+      metres = nearest_root(east * east + north * north) + if rise > 0 { climb * rise } else { 0 }
+      sheet.legs[(from[0], to[0])] = try scaled(metres, pace, 1000)
+      sheet.estimates.add((from[0], to[0]))
+    }
   }
 
   sheet
+}
+
+// Finds the largest number that's at most half above the root, a bit at a time.
+fn nearest_root(square: Int) -> Int {
+  var root = 0
+  for bit in reverse 0..26 {
+    higher = root + (1 << bit)
+    if (2 * higher - 1).pow(2) <= 4 * square { root = higher }
+  }
+
+  root
+}
+
+fn read_metres(word: Str) -> Int? {
+  size = try read_number(word.trim_prefix("-"))
+  if size > 9_999_999 { return none }
+  if word.starts_with("-") { -size } else { size }
 }
 
 // Multiplies, divides and rounds up. Returns none if that's too long for a leg.

@@ -12,7 +12,8 @@ pub fn run(sheet: Sheet, stops: [Text]) -> Replay {
   for at, place in stops {
     leg = sheet.legs[(here, place)]
     seconds += leg
-    var row: List<Text> = [place, clock(leg), clock(seconds)]
+    mark = if sheet.estimates.has((here, place)) { "~" } else { "" }
+    var row: List<Text> = [place, "{mark}{clock(leg)}", clock(seconds)]
     if unpunched.swap_remove(place) is some(value) {
       points += value
       row.push("{value}")

@@ -13,6 +13,7 @@ pub data Sheet {
   controls: List<(Text, Int)>,  // in the order that they're listed
   pace: Int? = none,
   legs: Map<(Text, Text), Int>,
+  estimates: Set<(Text, Text)> = Set(),
 }
 
 pub fn Sheet.places(self) -> List<Text> {
@@ -30,16 +31,17 @@ pub fn Sheet.numbered(self) -> Course {
 }
 
 // Times are multiples of `step`. Coarse ones make for ties, and for finishes just on a minute.
-pub table Scale | step: Int | longest: Int | most_points: Int {
-  coarse        | 30        | 180          | 3
-  fine          | 1         | 5000         | 100
-  huge          | 1         | 999_999_999  | 999_999_999
+pub table Scale | step: Int | longest: Int | most_points: Int | widest: Int | most_climb: Int {
+  coarse        | 30        | 180          | 3                | 300         | 1
+  fine          | 1         | 5000         | 100              | 2000        | 20
+  huge          | 1         | 999_999_999  | 999_999_999      | 9_999_999   | 999
 }
 
 // Many of these could be mistaken for each other, or for a keyword, a time or a number.
 const names: List<Text> = [
   "a", "A", "aa", "ab", "Å", "山", "0", "1", "01", "31", "1:00", "-", "to", "from", "start",
   "finish", "control", "limit", "penalty", "Time", "Place", "run", "old-mill", "St.Olaf's", "pace",
+  "at", "leg", "~",
 ]
 
 pub fn draw(edit rng: Rng, control_count: Size, is_loop: Bool, scale: Scale) -> Sheet {
@@ -85,14 +87,7 @@ pub fn in_hours(seconds: Int) -> Text {
 pub fn Sheet.shuffled_lines(self, edit rng: Rng) -> List<List<Text>> {
   var columns = @places()
   rng.shuffle(edit columns)
-  var lines: List<List<Text>> = [
-    ["limit", pick(edit rng, [in_minutes(@limit), in_hours(@limit)])],
-    ["penalty", "{@penalty}"],
-    ["start", @start],
-    ["finish", @finish],
-    [Text("to")] + columns,
-  ]
-  if @pace is some(pace) { lines.push(["pace", in_minutes(pace)]) }
+  var lines: List<List<Text>> = [[Text("to")] + columns]
   for origin in @places() {
     var row: List<Text> = ["from", origin]
     for place in columns {
@@ -105,6 +100,36 @@ pub fn Sheet.shuffled_lines(self, edit rng: Rng) -> List<List<Text>> {
     lines.push(row)
   }
 
+  @shuffled_with(edit rng, lines)
+}
+
+// The same for a drawn map of this course's places, on which some of its legs are timed.
+fn Sheet.map_lines(self, edit rng: Rng, scale: Scale) -> List<List<Text>> {
+  var lines: List<List<Text>> = [["climb", "{rng.between(0, scale.most_climb)}"]]
+  for origin in @places() {
+    var words: List<Text> = ["at", origin]
+    for _ in 0..3 { words.push("{rng.between(-scale.widest, scale.widest)}") }
+    lines.push(words)
+    for place in @places() {
+      if place != origin and rng.chance(0.25) {
+        lines.push(["leg", origin, place, in_minutes(@legs[(origin, place)])])
+      }
+    }
+  }
+
+  @shuffled_with(edit rng, lines)
+}
+
+// Adds the settings and the controls to the lines of a table or a map.
+fn Sheet.shuffled_with(self, edit rng: Rng, take lines: List<List<Text>>) -> List<List<Text>> {
+  lines.append([
+    ["limit", pick(edit rng, [in_minutes(@limit), in_hours(@limit)])],
+    ["penalty", "{@penalty}"],
+    ["start", @start],
+    ["finish", @finish],
+  ])
+  if @pace is some(pace) { lines.push(["pace", in_minutes(pace)]) }
+
   // The controls' order settles ties, so they keep it, and fill gaps that are shuffled in.
   for _ in @controls { lines.push([]) }
   rng.shuffle(edit lines)
@@ -114,6 +139,31 @@ pub fn Sheet.shuffled_lines(self, edit rng: Rng) -> List<List<Text>> {
   }
 
   lines
+}
+
+pub type Form = plain_table | paced_table | map
+
+// Draws the lines of a sound file. At the huge scale, another pace may make its legs too long.
+pub fn draw_lines(
+  edit rng: Rng,
+  control_count: Size,
+  is_loop: Bool,
+  scale: Scale,
+  form: Form,
+) -> List<List<Text>> {
+  var sheet = draw(edit rng, control_count, is_loop, scale)
+  match form {
+    :plain_table => sheet.shuffled_lines(edit rng)
+    :paced_table => {
+      sheet.pace = draw_pace(edit rng, scale)
+      sheet.shuffled_lines(edit rng)
+    }
+    :map => {
+      // The longest leg on the largest map just fits at 0:49.
+      sheet.pace = if scale == :huge { rng.between(1, 49) } else { draw_pace(edit rng, scale) }
+      sheet.map_lines(edit rng, scale)
+    }
+  }
 }
 
 // Joins the words by any spacing, and may add a comment to a line. It adds no lines.
