@@ -86,6 +86,29 @@ line for this, which says what pace it was timed at.
 
 A course is refused if any leg comes to more than 999,999,999 seconds at the pace in use.
 
+## Checking every leg
+
+`--table` prints the course as a file with a table, in place of the report, so that you can check or
+edit every leg. It works on either kind of file, and with `--pace`. Solving what it prints gives the
+same route, times and score.
+
+    $ tmp/main --table examples/map.course
+    limit 25:00
+    penalty 3
+    start Start
+    finish Finish
+    control Bridge 10
+    control Summit 50
+    control Marsh 20
+    pace 7:00
+
+    to           Start  Bridge  Summit  Marsh  Finish
+    from Start       -    3:30   12:59   8:00    0:56
+    from Bridge   3:51       -    9:54   4:23    3:57
+    from Summit   8:47    5:21       -   6:35    6:40
+    from Marsh    5:55    4:44   11:29      -    6:39
+    from Finish   0:48    3:27   12:51   5:48       -
+
 ## What's proved, and what's tested
 
 The rules of the race are defined in src/race.stet. These are proved for every course:

@@ -1,6 +1,6 @@
-// score-course [--pace TIME] FILE
+// score-course [--pace TIME] [--table] FILE
 //
-// Reads a course, and prints its best route.
+// Reads a course, and prints its best route or its table of legs.
 import cli
 import io
 import system
@@ -8,12 +8,14 @@ import ./course_file
 import ./report
 import ./scoring
 import ./search
+import ./table_file
 import ./times { Pace }
 
 // Finds the highest-scoring route around an orienteering score course.
 data Options {
   file: cli.FileOrDash,  // the course file, or - for standard input
   pace: PaceOption?,     // solve it for a runner who takes this long for a flat kilometre
+  table: Bool,           // print the course as a file with a table, in place of the report
 }
 
 Options is cli.Cli { file as "FILE", pace as "--pace TIME" }
@@ -53,8 +55,13 @@ fn main() -> u8 {
     return complain(:bad_course, refusal.message())
   }
 
-  card = scoring.score(course, search.best_route(course))
-  io.with_stdout(add => add(report.format(plan, course, card))) catch e {
+  output = if options.table {
+    table_file.format(course, runner_pace else plan.pace)
+  } else {
+    report.format(plan, course, scoring.score(course, search.best_route(course)))
+  }
+
+  io.with_stdout(add => add(output)) catch e {
     return complain(:output_lost, "the output is incomplete: {e.text()}")
   }
 

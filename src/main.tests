@@ -4,7 +4,7 @@ import server/scenarios { CommandResult, run_command, start_command }
 import ./model
 import ./plain_reader { words_of }
 import ./replays
-import ./sheets { Scale, Sheet }
+import ./sheets { Form, Scale, Sheet }
 
 // The only quick way to the top and back is past the saddle. The round trip takes ten minutes.
 fn spur(limit: Str, penalty: Int) -> Text {
@@ -210,6 +210,83 @@ test "a route goes round by estimates where the timed leg is slower" with scenar
     """)
 }
 
+test "--table prints a map as a file with a table" with scenarios {
+  printed = """
+    limit 25:00
+    penalty 3
+    start Start
+    finish Finish
+    control Bridge 10
+    control Summit 50
+    control Marsh 20
+    pace 7:00
+
+    to           Start  Bridge  Summit  Marsh  Finish
+    from Start       -    3:30   12:59   8:00    0:56
+    from Bridge   3:51       -    9:54   4:23    3:57
+    from Summit   8:47    5:21       -   6:35    6:40
+    from Marsh    5:55    4:44   11:29      -    6:39
+    from Finish   0:48    3:27   12:51   5:48       -
+    """
+  expect_report(summit_map, printed, options: "--table")
+}
+
+const uneven_table = """
+  limit 1:00:00
+  penalty 2
+  start S
+  finish F
+  control A 10
+  pace 6:00
+  to A S F
+  from A - 3:00 45:01
+  from S 3:10 - 1:00
+  from F 0:01 0:00 -
+  """
+
+test "--table puts a table in order, at the pace in use" with scenarios {
+  printed = """
+    limit 1:00:00
+    penalty 2
+    start S
+    finish F
+    control A 10
+    pace 8:00
+
+    to         S     A        F
+    from S     -  4:14     1:20
+    from A  4:00     -  1:00:02
+    from F  0:00  0:02        -
+    """
+  expect_report(uneven_table, printed, options: "--table --pace 8:00")
+}
+
+// The words of each line, without the marks on estimates.
+fn unmarked(report: Str) -> List<List<Text>> {
+  report.replace("~", "").lines().map(line => words_of(line))
+}
+
+test "solving what --table prints gives the same report as its file, but for the marks" (
+  seed: u32,
+  is_loop: Bool,
+  form: Form,
+  has_option: Bool,
+) with scenarios {
+  var rng = random.new(seed)
+  with_tool(() => {
+    control_count = rng.between(0, 5)
+    lines = sheets.draw_lines(edit rng, control_count, is_loop, :coarse, form)
+    file = sheets.file_of(edit rng, lines)
+    pace = sheets.in_minutes(rng.between(1, 200))
+    arguments = if has_option and form != :plain_table { "--pace {pace} -" } else { "-" }
+    direct = run_command(arguments, input: file)
+    written = run_command("--table {arguments}", input: file)
+    again = run_command(arguments, input: written.stdout)
+    expect [direct, written, again].all(run => run.exit_code == 0)
+    expect unmarked(again.stdout) == unmarked(direct.stdout)
+  })
+}
+
 fn expect_best(run: CommandResult, sheet: Sheet) {
   expect run.exit_code == 0 and run.stderr == ""
 
@@ -288,8 +365,10 @@ test "--pace scales the legs, and leaves the limit and the penalty" with scenari
 
 test "--pace is refused if the file has no pace, or if a leg gets too long" with scenarios {
   with_tool(() => {
-    expect run_command("--pace 8:00 spur")
-      == refusal(1, "there's no line 'pace TIME', which --pace needs")
+    expect run_command(
+      each("--pace 8:00 -", "--table --pace 8:00 -"),
+      input: uneven_table.replace("pace 6:00\n", ""),
+    ) == refusal(1, "there's no line 'pace TIME', which --pace needs")
     expect run_command("--pace 50000:00 -", input: "pace 0:01\n" + spur("10:00", 5))
       == refusal(1, "the leg from 'top' to 'hut' takes more than 277777:46:39")
   })
