@@ -60,3 +60,41 @@ expect_line 'Net score 0'
 solve 4:00 100 10 1:00 1:00
 [ "$(grep -o '^p[0-9]*' out | cut -c2- | sort -n | paste -s -d ' ' -)" = '0 2 7 14 19' ]
 expect_line 'Net score 30'
+
+# Usage: map PACE CLIMB STEP
+# From the start, p0, to the finish, p19, each place is STEP metres east, north and up from the last.
+map() {
+  printf 'limit 1:00:00\npenalty 1\nstart p0\nfinish p19\npace %s\nclimb %s\n' "$1" "$2"
+  for i in $(seq 18); do echo "control p$((i * 7 % 19)) 10"; done
+  for i in $(seq 0 19); do
+    at=$((i * $3 - 9999999))
+    echo "at p$i $at $at $at"
+  done
+}
+
+# Solves the file `in` with the given options. Its table has to give the same report, unmarked.
+solve_both_ways() {
+  timeout 20 "$PROGRAM" "$@" in > printed
+  tr -s ' ' < printed > out
+  timeout 20 "$PROGRAM" --table "$@" in > table
+  timeout 20 "$PROGRAM" "$@" table | tr -s ' ' > again
+  tr -d '~' < out | cmp - again
+}
+
+# Each step is 141 metres, and its climb counts as 500 more.
+map 5:00 5 100 > in
+solve_both_ways
+expect_line 'p19 ~3:13 1:01:07'
+expect_line 'Net score 178'
+solve_both_ways --pace 4:00
+expect_line 'p19 ~2:34 48:46'
+expect_line 'Net score 180'
+
+# The map is as large and as steep as it may be. Its longest leg fits at 0:49, but not at 0:50.
+map $longest 999 1052631 > in
+solve_both_ways --pace 0:49
+expect_line 'Points 180'
+code=0
+"$PROGRAM" --pace 0:50 in > printed 2> err || code=$?
+[ "$code" = 1 ]
+grep -qF "the leg from 'p0' to 'p19' takes more than $longest" err
