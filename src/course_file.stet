@@ -48,25 +48,16 @@ spec fn is_true_of(plan: Plan, line: Line, lines: [Line]) -> Bool {
       if heading.kind == :heading { has_row(plan.names, plan.legs, heading, line) }
     }
     :pace => line.words is [word] and times.parse(word) is some(pace) and plan.pace == pace
-    :climb | :at => plan.pace is not none
-    :leg => any origin, row in plan.legs {
-      any destination, leg in row {
-        times_leg(line, plan.names[origin], plan.names[destination], leg)
-      }
-    }
+    :climb => line.words is [word]
+      and word.parse_digits(10) is some(climb)
+      and is_mapped(plan.names, plan.legs, lines, climb)
+    :at => position_on(line) is not none and any name in plan.names { places(line, name) }
+    :leg => has_leg(plan.names, plan.legs, line)
   }
 }
 
 spec fn lists(line: Line, name: Text, value: Int) -> Bool {
   line.words.size == 2 and line.words[0] == name and line.words[1].parse_digits(10) == value
-}
-
-spec fn times_leg(line: Line, origin: Text, destination: Text, leg: Leg) -> Bool {
-  :given(seconds) = leg else return false
-  line.words.size == 3
-    and line.words[0] == origin
-    and line.words[1] == destination
-    and times.parse(line.words[2]) == seconds
 }
 
 spec fn has_row(names: [Text], legs: [List<Leg>], heading: Line, line: Line) -> Bool {
@@ -95,6 +86,10 @@ spec fn is_cell(word: Text, is_to_itself: Bool, leg: Leg) -> Bool {
   }
 }
 
+spec fn are_given(row: [Leg]) -> Bool {
+  every leg in row { leg is :given(_) }
+}
+
 spec fn are_distinct(names: [Text]) -> Bool { names.all_distinct(name => name) }
 
 fn read_plan(lines: [Line]) -> Plan {
@@ -104,6 +99,9 @@ fn read_plan(lines: [Line]) -> Plan {
   }
 
   claim if succeeds { are_distinct(result.names) }
+  claim if succeeds {
+    (result.pace is not none) == any line in lines { line.kind == :pace }
+  }
 
   limit_line = only_line(lines, :limit)
   limit = limit_line.time(limit_line.only_word())
@@ -220,6 +218,10 @@ fn read_legs(lines: [Line], names: [Text]) -> List<List<Leg>> {
   }
 
   claim if succeeds {
+    every row in result { are_given(row) }
+  }
+
+  claim if succeeds {
     every heading in lines {
       if heading.kind == :heading {
         every name in heading.words { names.has(name) } and every line in lines {
@@ -234,6 +236,7 @@ fn read_legs(lines: [Line], names: [Text]) -> List<List<Leg>> {
   var rows = Map<Int, List<Leg>>()
   for at, line in lines {
     invariant every place, row in rows { 0 <= place < names.size and row.size == names.size }
+    invariant every _, row in rows { are_given(row) }
     invariant every earlier in lines[..at] {
       if earlier.kind == :row {
         any place, row in rows { is_row(names, heading, earlier, place, row) }
@@ -293,7 +296,7 @@ fn read_columns(heading: Line, names: [Text]) -> List<Int> {
 fn read_row(line: Line, origin: Int, columns: [Int]) -> List<Leg> {
   proved require line.words.size > 0, every column in columns { 0 <= column < columns.size }
   claim if succeeds {
-    result.size == columns.size and line.words.size == 1 + columns.size
+    result.size == columns.size and line.words.size == 1 + columns.size and are_given(result)
   }
 
   claim if succeeds {

@@ -38,8 +38,48 @@ pub fn Refusal.message(self) -> Text {
   }
 }
 
+// Whether the leg's exact time, before any rounding, is at most `seconds`.
+spec fn fits_in(plan: Plan, leg: Leg, runner_pace: Pace?, seconds: Int) -> Bool {
+  match leg {
+    :given(time) => if runner_pace is some(pace) and plan.pace is some(file_pace) {
+      time * pace <= seconds * file_pace
+    } else {
+      time <= seconds
+    }
+    :estimated(metres) =>
+      (runner_pace else plan.pace) is some(pace) and metres * pace <= seconds * 1000
+  }
+}
+
+spec fn rounds_up_to(plan: Plan, leg: Leg, runner_pace: Pace?, seconds: Int) -> Bool {
+  fits_in(plan, leg, runner_pace, seconds) and not fits_in(plan, leg, runner_pace, seconds - 1)
+}
+
 // Returns the course for a runner of this pace, or of the file's if it's none.
 pub fn Plan.course_at(self, runner_pace: Pace?) -> Course {
+  claim never panics
+  claim succeeds
+    == ((runner_pace is none or @pace is not none) and every row in @legs {
+      every leg in row { fits_in(self, leg, runner_pace, 999_999_999) }
+    })
+
+  claim if succeeds {
+    result.names == @names
+      and result.values == @values
+      and result.start == @start
+      and result.finish == @finish
+      and result.limit == @limit
+      and result.penalty_per_minute == @penalty_per_minute
+  }
+
+  claim if succeeds {
+    every origin, row in @legs {
+      every destination, leg in row {
+        rounds_up_to(self, leg, runner_pace, result.legs[origin][destination])
+      }
+    }
+  }
+
   if runner_pace is not none and @pace is none { fail Refusal.no_pace }
 
   var legs = List<List<Seconds>>()
@@ -78,4 +118,21 @@ fn Plan.seconds_for(self, leg: Leg, runner_pace: Pace?) -> Int {
     // The product may not fit in 64 bits, but a thousandth of it does.
     :estimated(metres) => metres.mul_div(pace, 1000, :ceiling) else never
   }
+}
+
+// A pace that's none stands for the file's, as it does when there's no --pace.
+pub fn slower_is_never_quicker(plan: Plan, pace: Pace?, slower_pace: Pace?) -> ProofOnly<Bool> {
+  proved require (pace else plan.pace) is some(quick)
+    and (slower_pace else plan.pace) is some(slow)
+    and quick <= slow
+  claim if succeeds { result }
+
+  course = plan.course_at(pace)
+  slower = plan.course_at(slower_pace)
+  proof_only(
+    every origin,
+    row in course.legs {
+      every destination, seconds in row { seconds <= slower.legs[origin][destination] }
+    },
+  )
 }

@@ -13,13 +13,35 @@ pub type FlatMetres = Int where 0 <= it <= (4 + 2 * max_climb) * max_coordinate
 
 pub data Position { east: Coordinate, north: Coordinate, height: Coordinate }
 
+pub spec fn measures(origin: Position, destination: Position, climb: Int, metres: Int) -> Bool {
+  if destination.height > origin.height {
+    is_distance(origin, destination, metres - climb * (destination.height - origin.height))
+  } else {
+    is_distance(origin, destination, metres)
+  }
+}
+
+// The straight distance is less than half a metre from `metres`. Both are doubled and squared.
+spec fn is_distance(origin: Position, destination: Position, metres: Int) -> Bool {
+  square = (origin.east - destination.east) * (origin.east - destination.east)
+    + (origin.north - destination.north) * (origin.north - destination.north)
+  metres >= 0
+    and (metres == 0 or (2 * metres - 1) * (2 * metres - 1) < 4 * square)
+    and 4 * square < (2 * metres + 1) * (2 * metres + 1)
+}
+
 // Returns how far a runner would get on the flat in the time that the leg takes.
 pub fn flat_metres(origin: Position, destination: Position, climb: Climb) -> FlatMetres {
+  claim never panics
+  claim measures(origin, destination, climb, result)
+
   distance(origin, destination) + climb * max(destination.height - origin.height, 0)
 }
 
 // Returns the straight distance by east and north, to the nearest metre.
 fn distance(origin: Position, destination: Position) -> Int {
+  claim is_distance(origin, destination, result)
+
   east = destination.east - origin.east
   north = destination.north - origin.north
   square = east * east + north * north
