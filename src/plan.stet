@@ -55,6 +55,14 @@ spec fn rounds_up_to(plan: Plan, leg: Leg, runner_pace: Pace?, seconds: Int) -> 
   fits_in(plan, leg, runner_pace, seconds) and not fits_in(plan, leg, runner_pace, seconds - 1)
 }
 
+pub spec fn has_times_at(plan: Plan, runner_pace: Pace?, course: Course) -> Bool {
+  course.legs.size == plan.legs.size and every origin, row in plan.legs {
+    every destination, leg in row {
+      rounds_up_to(plan, leg, runner_pace, course.legs[origin][destination])
+    }
+  }
+}
+
 // Returns the course for a runner of this pace, or of the file's if it's none.
 pub fn Plan.course_at(self, runner_pace: Pace?) -> Course {
   claim never panics
@@ -72,13 +80,7 @@ pub fn Plan.course_at(self, runner_pace: Pace?) -> Course {
       and result.penalty_per_minute == @penalty_per_minute
   }
 
-  claim if succeeds {
-    every origin, row in @legs {
-      every destination, leg in row {
-        rounds_up_to(self, leg, runner_pace, result.legs[origin][destination])
-      }
-    }
-  }
+  claim if succeeds { has_times_at(self, runner_pace, result) }
 
   if runner_pace is not none and @pace is none { fail Refusal.no_pace }
 
@@ -121,18 +123,18 @@ fn Plan.seconds_for(self, leg: Leg, runner_pace: Pace?) -> Int {
 }
 
 // A pace that's none stands for the file's, as it does when there's no --pace.
-pub fn slower_is_never_quicker(plan: Plan, pace: Pace?, slower_pace: Pace?) -> ProofOnly<Bool> {
-  proved require (pace else plan.pace) is some(quick)
+pub proof fn slower_is_never_quicker(
+  plan: Plan,
+  pace: Pace?,
+  course: Course,
+  slower_pace: Pace?,
+  slower: Course,
+) {
+  require has_times_at(plan, pace, course), has_times_at(plan, slower_pace, slower)
+  require (pace else plan.pace) is some(quick)
     and (slower_pace else plan.pace) is some(slow)
     and quick <= slow
-  claim if succeeds { result }
-
-  course = plan.course_at(pace)
-  slower = plan.course_at(slower_pace)
-  proof_only(
-    every origin,
-    row in course.legs {
-      every destination, seconds in row { seconds <= slower.legs[origin][destination] }
-    },
-  )
+  claim every origin, row in course.legs {
+    every destination, seconds in row { seconds <= slower.legs[origin][destination] }
+  }
 }
