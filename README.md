@@ -2,7 +2,8 @@
 
 Finds the highest-scoring route around an orienteering score course of up to eighteen controls. It
 allows for travel times that differ by direction, and runs late whenever that pays. Among equal
-scores, the quickest route wins. A full-size course takes about a tenth of a second, and 42 MB.
+scores, the quickest route wins. The times come from a table, or are worked out from a map, for any
+runner's pace. A full-size course takes about a tenth of a second, and 42 MB.
 
     $ stet build
     $ tmp/main examples/hill.course
@@ -127,23 +128,37 @@ The rules of the race are defined in src/race.stet. These are proved for every c
   the limit is charged in full, and the net score is the points less the penalty. None of these
   totals overflows (src/scoring.stet).
 
-These are proved for every file (src/course_file.stet):
+These are proved for every map and pace:
+
+- An estimate's length is the straight distance to the nearest metre, plus the climb for any ascent
+  (src/terrain.stet).
+- A leg's time is its estimate or its given time at the pace in use, rounded up to a whole second.
+  The rest of the course doesn't change with the pace, and nothing overflows. This step refuses a
+  course just when a leg is too long, or `--pace` has no `pace` line to go by (src/plan.stet).
+- A slower pace never makes any leg quicker (also src/plan.stet).
+
+These are proved for every file (src/course_file.stet and src/map_lines.stet):
 
 - Reading its text ends, with a course or a refusal, and never panics.
-- If it's accepted, the course has the limit, penalty, start, finish and controls that its lines
-  give, and no two places share a name. Each value goes to the control on its line, and each time to
-  the leg from its row's place to its column's.
+- If it's accepted, the course has the limit, penalty, start, finish, controls and pace that its
+  lines give, and no two places share a name. Each value goes to the control on its line, and each
+  time in a table to the leg from its row's place to its column's.
+- If it's accepted with a `climb` line, every place has an `at` line. Each `leg` line's time goes to
+  that leg, in that direction. Every other leg is estimated from that climb and its ends' positions.
 
 That proof begins once each line is split into words and its keyword is recognized, and the others
 end at the scorecard. The rest is only tested:
 
 - **That a good file is accepted,** with its words, keywords, comments and times such as `4:05` read
   rightly, its controls kept in order and none added. Random courses of up to eighteen controls are
-  written with their lines and columns shuffled, and have to read back the same.
+  written with their lines and columns shuffled, and have to read back the same. Random maps
+  have to get the same legs as from a second, plain reader, at several paces.
 - **That a mistake is refused,** including a missing line. Damaged files have to get the same answer
-  as from a second, plain reader.
-- **What's printed.** The command is run on random courses of up to five controls. Its route is
-  replayed against the course, and every word of the report has to match. The result also has to be
-  that of a plain search of all routes. The columns' alignment, the messages and the exit codes are
-  tested on fixed cases.
-- **Speed,** on fixed courses of eighteen controls.
+  as from the plain reader.
+- **What's printed.** The command is run on random tables and maps of up to five controls, the maps
+  with `--pace`. Its route is replayed against the course, and every word of the report has to
+  match, with its marks. The result also has to be that of a plain search of all routes. The
+  columns' alignment, the messages and the exit codes are tested on fixed cases.
+- **That what `--table` prints has the same answer.** Random tables and maps of up to eighteen
+  controls have to read back as the same course, and smaller ones have to get the same report.
+- **Speed,** on fixed tables and maps of eighteen controls.
