@@ -7,7 +7,7 @@ None.
 1. No route has a higher net score than the one I'm given, even one that finishes late.
 2. No route with the same net score is quicker.
 3. I can run the route: it goes from the start to the finish, and each arrival time is the sum of
-   the legs so far, in the direction that they're run.
+   the legs so far, in the direction that they're run, and of the punches so far.
 4. No control scores twice, and every control on the route scores once.
 5. Finishing on time is free, and every started minute past the limit is charged in full.
 6. A course file with a mistake in it is refused. Nothing in it is guessed or skipped.
@@ -16,10 +16,16 @@ None.
    came from, with the same `--pace`.
 9. A slower pace never makes any leg quicker.
 10. A valid file from before there were maps and paces keeps its answer.
+11. The route's time is its running time, plus one punch for each control on it that's worth more
+    than 0.
+12. A file with no `punch` line, or with `punch 0:00`, gets the same report as it got without the
+    line before there were punches.
 
 ## Other rules
 - A route may pass a control again, for no points, and may run past the start or the finish. The
   race ends at the route's last stop.
+- A route can't pass a control that's worth more than 0 without punching it, the first time. So the
+  best route may take a slower leg to keep clear of a control that isn't worth its punch.
 - If routes tie on both score and time, the same file always gives the same one. The search prefers
   the set of controls that does without those listed later, and a direct leg to an equal detour.
   That set is every control on the route, even one that's worth 0. Of the controls on which two sets
@@ -33,6 +39,7 @@ None.
   message also names the first line that makes the file a map.
 - A position may have a minus sign, but no plus sign or commas. Two places may share a position.
 - Only the times that the runner gets are held to 999,999,999 seconds. An estimate may be longer at
-  the file's pace if `--pace` brings it down, or at any pace if a `leg` line replaces it.
+  the file's pace if `--pace` brings it down, or at any pace if a `leg` line replaces it. The
+  limit is on running time, so a leg in the report may be longer with its punch.
 - `--table` writes each name just as the file has it, so that it reads back as the same place. That
   includes control characters and direction marks, which the report replaces or leaves out.
