@@ -66,6 +66,7 @@ spec fn is_part(whole: Course, part: Part) -> Bool {
     and places[part.course.finish] == whole.finish
     and part.course.limit == whole.limit
     and part.course.penalty_per_minute == whole.penalty_per_minute
+    and part.course.punch == whole.punch
     and every at, place in places { part.course.worth(at) == whole.worth(place) }
     and every value in part.course.values { value > 0 }
     and every later in 0..part.course.values.size {
@@ -103,6 +104,7 @@ fn cut_down(whole: Course, places: [Int], control_count: Int) -> Course {
     finish: position(places, whole.finish),
     limit: whole.limit,
     penalty_per_minute: whole.penalty_per_minute,
+    punch: whole.punch,
     legs: legs_among(whole, places),
   }
 }

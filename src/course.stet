@@ -7,8 +7,8 @@ pub const max_places = max_controls + 2
 // exact in 64 bits.
 pub const max_number = 999_999_999
 
-// Direct legs take a runner past every control in this time, so no best route is longer.
-pub const max_best_seconds = (max_controls + 1) * max_number
+// A runner can punch every control in this time, by direct legs, so no best route is longer.
+pub const max_best_seconds = (2 * max_controls + 1) * max_number
 
 pub type Seconds = Int where 0 <= it <= max_number
 pub type Points = Int where 0 <= it <= max_number
@@ -22,7 +22,8 @@ pub data Course {
   finish: Int,
   limit: Seconds,
   penalty_per_minute: Points,
-  legs: List<List<Seconds>>,  // legs[a][b] is the time from a to b
+  punch: Seconds,             // the stop at each control that scores
+  legs: List<List<Seconds>>,  // legs[a][b] is the running time from a to b
 }
   where values.size <= max_controls,
     names.size <= max_places,
@@ -37,4 +38,9 @@ pub fn Course.is_control(self, place: Int) -> Bool { 0 <= place < @values.size }
 
 pub fn Course.worth(self, place: Int) -> Points {
   if @is_control(place) { @values[place] } else { 0 }
+}
+
+// How long a runner stops at the place, on first reaching it.
+pub fn Course.punch_at(self, place: Int) -> Seconds {
+  if @worth(place) > 0 { @punch } else { 0 }
 }

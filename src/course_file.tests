@@ -23,6 +23,7 @@ fn hill_course() -> Course {
     finish: 2,
     limit: 600,
     penalty_per_minute: 3,
+    punch: 0,
     legs: [[0, 120, 150], [360, 0, 60], [390, 70, 0]],
   }
 }

@@ -103,6 +103,7 @@ pub fn Plan.course_at(self, runner_pace: Pace?) -> Course {
     finish: @finish,
     limit: @limit,
     penalty_per_minute: @penalty_per_minute,
+    punch: 0,
     legs,
   }
 }

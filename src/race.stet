@@ -36,8 +36,15 @@ pub spec fn running_time(course: Course, origin: Int, stops: [Int]) -> Int {
   running_time(course, origin, earlier) + leg_time(course, end_of(origin, earlier), last)
 }
 
+// One punch for each control on the route that's worth more than 0, however often it's passed.
+pub spec fn punching_time(course: Course, stops: [Int]) -> Int {
+  range_list(0, course.values.size).sum(control => {
+    if stops.has(control) and course.values[control] > 0 { course.punch } else { 0 }
+  })
+}
+
 pub spec fn finish_time(course: Course, stops: [Int]) -> Int {
-  running_time(course, course.start, stops)
+  running_time(course, course.start, stops) + punching_time(course, stops)
 }
 
 // The sum is over the controls and not over the stops, so no control can count twice.

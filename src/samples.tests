@@ -7,6 +7,7 @@ pub fn course_of(
   legs: List<List<Seconds>>,
   limit: Seconds,
   penalty_per_minute: Points,
+  punch: Seconds = 0,
 ) -> Course {
   Course {
     names: List.filled_by(legs.size, place => "p{place}"),
@@ -15,6 +16,7 @@ pub fn course_of(
     finish: legs.size - 1,
     limit,
     penalty_per_minute,
+    punch,
     legs,
   }
 }

@@ -71,6 +71,7 @@ pub fn score(course: Course, stops: [Int]) -> Scorecard {
     is_new_control = course.is_control(place) and not stops[..at].has(place)
     earned = if is_new_control { course.values[place] } else { 0 }
     seconds += course.legs[here][place]
+    if is_new_control { seconds += course.punch_at(place) }
     points += earned
     arrivals.push(Arrival { place, seconds, points: earned })
     here = place
