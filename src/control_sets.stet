@@ -48,6 +48,15 @@ pub fn total_value(course: Course, set: ControlSet) -> Int {
   total
 }
 
+pub fn total_punching(course: Course, set: ControlSet) -> Int {
+  var total = 0
+  for control in 0..course.values.size {
+    if has(set, control) { total += course.punch_at(control) }
+  }
+
+  total
+}
+
 // The set of those of the first `count` controls that are among the stops.
 pub spec fn visited_by(stops: [Int], count: Int) -> ControlSet {
   require 0 <= count <= max_controls

@@ -11,6 +11,12 @@ fn Runner.moved_to(self, place: Int) -> Runner {
   Runner { place, punched: List.filled_by(@punched.size, c => @punched[c] or c == place) }
 }
 
+// The time for a leg, and for the punch at its end if a control scores there.
+fn time_to(course: Course, runner: Runner, place: Int) -> Int {
+  scores = place < course.values.size and course.values[place] > 0 and not runner.punched[place]
+  Int(course.legs[runner.place][place]) + if scores { course.punch } else { 0 }
+}
+
 fn net_score(course: Course, runner: Runner, seconds: Int) -> Int {
   var net = 0, paid_until = Int(course.limit)
   for control, is_punched in runner.punched {
@@ -31,7 +37,7 @@ pub data Finisher { net: Int, seconds: Int, punched: List<Bool> }
 pub fn run(course: Course, stops: [Int]) -> Finisher? {
   var runner = start(course), seconds = 0
   for place in stops {
-    seconds += course.legs[runner.place][place]
+    seconds += time_to(course, runner, place)
     runner = runner.moved_to(place)
   }
 
@@ -51,8 +57,8 @@ pub fn best(course: Course) -> Finisher {
   while waiting.pop_front() is some((runner, seconds)) {
     if earliest.get(runner) is some(known) and known <= seconds { continue }
     earliest[runner] = seconds
-    for place, leg in course.legs[runner.place] {
-      waiting.push_back((runner.moved_to(place), seconds + leg))
+    for place in 0..course.names.size {
+      waiting.push_back((runner.moved_to(place), seconds + time_to(course, runner, place)))
     }
   }
 

@@ -1,14 +1,17 @@
 // Finds the least time in which a runner can visit each set of controls, by Held and Karp's method.
 // Whichever control comes last, the ones before it are a smaller set, whose time is already known.
-import ./control_sets { Control, ControlSet, has, set_count, size_of, visits_all, without }
+import ./control_sets {
+  Control, ControlSet, has, set_count, size_of, total_punching, visits_all, without,
+}
 import ./course { Course, max_controls, max_number, max_places }
 import ./race { are_places, end_of, finish_time, is_route, leads, leg_time }
-import ./ways { Way, are_quickest, quickest_ways }
+import ./ways { Way, are_quickest, quickest_from, quickest_ways }
 
 type Row = [Int; max_places]
 
-// `rows[set][place]` is the least time in which a runner can leave the start, visit every control
-// of the set, and end at the place. With 18 controls, the rows take 42 MB.
+// `rows[set][place]` is the least running time in which a runner can leave the start, visit every
+// control of the set, and end at the place, with no stop to punch any other control on the way.
+// With 18 controls, the rows take 42 MB.
 pub type Timetable { pub readonly course: Course, ways: List<List<Way>>, rows: List<Row> }
   claim are_quickest(@course, @ways)
   claim @rows.size == set_count(@course)
@@ -92,7 +95,22 @@ fn next_row(course: Course, ways: [List<Way>], rows: [Row], set: ControlSet) -> 
     lower_to(edit row, rows[others][last], ways[last])
   }
 
+  // If punching takes no time, the ways already pass any control that helps.
+  if course.punch > 0 { pass_again(course, ways, set, edit row) }
   row
+}
+
+// The ways keep clear of the controls that score, but those of the set are now free to pass. So
+// this goes on from each of them, until that improves no time.
+fn pass_again(course: Course, ways: [List<Way>], set: ControlSet, edit row: Row) {
+  loop {
+    before = row
+    for via in 0..course.values.size {
+      if has(set, via) { lower_to(edit row, row[via], ways[via]) }
+    }
+
+    if row == before { return }
+  }
 }
 
 // Lowers each time to that of a runner who is at a control after `reached`, and takes its way
@@ -104,11 +122,11 @@ fn lower_to(edit row: Row, reached: Int, onward: [Way]) {
   for place, way in onward { row[place] = min(row[place], reached + way.seconds) }
 }
 
-// The least time from the start to the finish that takes in every control of the set.
+// The least time from the start to the finish for a runner who punches just this set.
 pub fn Timetable.least_time(self, set: ControlSet) -> Int {
   require set < set_count(@course)
 
-  @rows[set][@course.finish]
+  @rows[set][@course.finish] + total_punching(@course, set)
 }
 
 // No route that visits the whole set is quicker than the table says.
@@ -166,19 +184,18 @@ fn Timetable.route_to(self, set: ControlSet, place: Int) -> List<Int> {
 
   prove is_row(@course, @ways, @rows[..set], @rows[set])
   if set == 0 { return @ways[@course.start][place].stops }
-  last = @last_control(set, place)
+  (last, way) = @last_way(set, place)
   earlier = @route_to(without(set, last), last)
-  proof race.times_add_up(@course, @course.start, earlier, @ways[last][place].stops)
-  earlier + @ways[last][place].stops
+  proof race.times_add_up(@course, @course.start, earlier, way.stops)
+  earlier + way.stops
 }
 
-// Finds the control that gave `rows[set][place]` its time.
-fn Timetable.last_control(self, set: ControlSet, place: Int) -> Control {
+// Finds the control that gave `rows[set][place]` its time, and the way on from there.
+fn Timetable.last_way(self, set: ControlSet, place: Int) -> (Control, Way) {
   for last in reverse 0..@course.values.size {
-    if has(set, last)
-        and @rows[without(set, last)][last] + @ways[last][place].seconds == @rows[set][place] {
-      return last
-    }
+    if not has(set, last) { continue }
+    way = quickest_from(@course, set, last)[place]
+    if @rows[without(set, last)][last] + way.seconds <= @rows[set][place] { return (last, way) }
   }
 
   panic("each time in the table comes from one of its set's controls")

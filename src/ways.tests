@@ -21,3 +21,9 @@ test "the direct leg wins a tie, even among legs that take no time" {
   expect ways[0][2] == Way { stops: [2], seconds: 2 * seconds }
   expect ways[1][1] == Way { stops: [], seconds: 0 }
 }
+
+test "a way passes a control that takes time to punch only if it's already punched" {
+  course = course_of([10, 10], [[0, 10, 100], [50, 0, 10], [30, 50, 0]], 600, 1, punch: 1)
+  expect quickest_from(course, 0b01, 0)[2] == Way { stops: [2], seconds: 100 }
+  expect quickest_from(course, 0b11, 0)[2] == Way { stops: [1, 2], seconds: 20 }
+}
