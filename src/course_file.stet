@@ -18,6 +18,7 @@ table Kind | keyword: Str | layout: Str {
   heading  | "to"         | "to NAME NAME ..."
   row      | "from"       | "from NAME TIME TIME ..."
   pace     | "pace"       | "pace TIME"
+  punch    | "punch"      | "punch TIME"
   climb    | "climb"      | "climb METRES"
   at       | "at"         | "at NAME EAST NORTH HEIGHT"
   leg      | "leg"        | "leg NAME NAME TIME"
@@ -48,6 +49,7 @@ spec fn is_true_of(plan: Plan, line: Line, lines: [Line]) -> Bool {
       if heading.kind == :heading { has_row(plan.names, plan.legs, heading, line) }
     }
     :pace => line.words is [word] and times.parse(word) is some(pace) and plan.pace == pace
+    :punch => line.words is [word] and times.parse(word) is some(punch) and plan.punch == punch
     :climb => line.words is [word]
       and word.parse_digits(10) is some(climb)
       and is_mapped(plan.names, plan.legs, lines, climb)
@@ -103,6 +105,10 @@ fn read_plan(lines: [Line]) -> Plan {
     (result.pace is not none) == any line in lines { line.kind == :pace }
   }
 
+  claim if succeeds {
+    (result.punch is not none) == any line in lines { line.kind == :punch }
+  }
+
   limit_line = only_line(lines, :limit)
   limit = limit_line.time(limit_line.only_word())
   penalty_line = only_line(lines, :penalty)
@@ -116,6 +122,7 @@ fn read_plan(lines: [Line]) -> Plan {
   if finish != start { names.push(finish) }
 
   pace = read_pace(lines)
+  punch = read_punch(lines)
   legs = if lines.first_where(line => line.kind is :climb | :at | :leg) is some(first) {
     refuse_table(lines, first)
     if pace is none { fail Kind.pace.missing() }
@@ -132,6 +139,7 @@ fn read_plan(lines: [Line]) -> Plan {
     limit,
     penalty_per_minute,
     pace,
+    punch,
     legs,
   }
 }
@@ -175,6 +183,12 @@ fn read_pace(lines: [Line]) -> Pace? {
   times.parse_pace(word) else fail line.mistake(
     "'{word}' isn't a pace such as 7:00, from 0:01 to {times.format(max_number)}"
   )
+}
+
+fn read_punch(lines: [Line]) -> Seconds? {
+  if not lines.any(line => line.kind == :punch) { return none }
+  line = only_line(lines, :punch)
+  line.time(line.only_word())
 }
 
 fn read_controls(lines: [Line], start: Str, finish: Str) -> List<Control> {

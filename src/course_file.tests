@@ -91,7 +91,7 @@ fn mistake_after(before: Str, after: Str, file: Str = hill) -> Text {
 
 test "mistakes in the settings are refused" {
   expect mistake_after("limit", "limt")
-    == "1: 'limt' isn't one of: limit, penalty, start, finish, control, to, from, pace, climb, at, leg"
+    == "1: 'limt' isn't one of: limit, penalty, start, finish, control, to, from, pace, punch, climb, at, leg"
   expect mistake_after("limit 10:00", "") == "there's no line 'limit TIME'"
   expect mistake_after("10:00", "10 minutes") == "1: expected 'limit TIME'"
   expect mistake_after("10:00", "10")
@@ -109,6 +109,23 @@ test "mistakes in the pace are refused" {
   word = each("0:00", "7", "-7:00", "277777:46:40")
   expect mistake_after("penalty 3", "penalty 3\npace {word}")
     == "3: '{word}' isn't a pace such as 7:00, from 0:01 to 277777:46:39"
+}
+
+test "a table or a map may have a punch line anywhere, with any time" {
+  file = each(hill, hill_map)
+  expect parse(file).punch is none
+  expect parse("punch 0:00\n{file}").punch == 0
+  expect parse("{file}\npunch 277777:46:39").punch == 999_999_999
+}
+
+test "mistakes in the punch are refused" {
+  expect mistake_after("penalty 3", "penalty 3\n{each("punch", "punch 0:15 0:15")}")
+    == "3: expected 'punch TIME'"
+  expect mistake_after("penalty 3", "penalty 3\npunch 0:15\npunch 0:15")
+    == "4: this is a second 'punch' line"
+  word = each("15", "-", "-0:15", "0:60", "277777:46:40")
+  expect mistake_after("penalty 3", "penalty 3\npunch {word}")
+    == "3: '{word}' isn't a time such as 4:05 or 1:30:00, up to 277777:46:39"
 }
 
 test "mistakes in the controls are refused" {

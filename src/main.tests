@@ -261,6 +261,169 @@ test "--table puts a table in order, at the pace in use" with scenarios {
   expect_report(uneven_table, printed, options: "--table --pace 8:00")
 }
 
+const punched_table = """
+  limit 10:00
+  penalty 4
+  start Hut
+  finish Hut
+  control A 10
+  control B 30
+  punch 0:15
+  to A B Hut
+  from A - 3:20 2:50
+  from B 3:40 - 3:10
+  from Hut 3:00 4:30 -
+  """
+
+test "a row where a control scores includes its punch" with scenarios {
+  expect_report(punched_table, """
+    Place   Leg  Arrival  Points
+    Hut             0:00
+    A      3:15     3:15      10
+    B      3:35     6:50      30
+    Hut    3:10    10:00
+
+    Time       10:00  limit 10:00
+    Points        40
+    Penalty        0  on time
+    Net score     40
+    """)
+}
+
+test "punches can make a route late" with scenarios {
+  expect_report(punched_table.replace("limit 10:00", "limit 9:59"), """
+    Place   Leg  Arrival  Points
+    Hut             0:00
+    A      3:15     3:15      10
+    B      3:35     6:50      30
+    Hut    3:10    10:00
+
+    Time       10:00  limit 9:59
+    Points        40
+    Penalty        4  0:01 late: 1 started minute at 4
+    Net score     36
+    """)
+}
+
+test "a waypoint takes no punch" with scenarios {
+  course = """
+    limit 10:00
+    penalty 5
+    start Start
+    finish Finish
+    control Gate 0
+    control Cairn 20
+    punch 0:30
+    to Gate Cairn Start Finish
+    from Gate - 2:30 2:00 2:20
+    from Cairn 3:20 - 5:00 4:40
+    from Start 2:00 9:00 - 1:00
+    from Finish 2:30 9:20 1:00 -
+    """
+  expect_report(course, """
+    Place    Leg  Arrival  Points
+    Start            0:00
+    Gate    2:00     2:00       0
+    Cairn   3:00     5:00      20
+    Finish  4:40     9:40
+
+    Time       9:40  limit 10:00
+    Points       20
+    Penalty       0  on time
+    Net score    20
+    """)
+}
+
+test "a control that's passed twice is punched once" with scenarios {
+  expect_report("punch 0:30\n" + spur("11:00", 5), """
+    Place    Leg  Arrival  Points
+    hut              0:00
+    saddle  3:30     3:30      10
+    top     4:30     8:00      30
+    saddle  1:00     9:00       0  already scored
+    hut     2:00    11:00
+
+    Time       11:00  limit 11:00
+    Points        40
+    Penalty        0  on time
+    Net score     40
+    """)
+}
+
+const punched_map = """
+  limit 40:00
+  penalty 3
+  start Start
+  finish Finish
+  control Bridge 10
+  control Summit 50
+  control Marsh 20
+  pace 7:00
+  climb 10
+  punch 0:20
+  at Start 0 0 100
+  at Bridge 500 200 95
+  at Summit 600 1100 160
+  at Marsh -300 700 90
+  at Finish 100 -50 102
+  leg Marsh Finish 6:40
+  """
+
+test "an estimate keeps its mark with a punch, which may change the route" with scenarios {
+  expect_report(
+    punched_map.replace("limit 40:00", "limit 27:50").replace("penalty 3", "penalty 25"),
+    """
+      Place      Leg  Arrival  Points
+      Start              0:00
+      Marsh    ~5:41     5:41      20
+      Summit  ~12:08    17:49      50
+      Finish   ~8:47    26:36
+
+      Time       26:36  limit 27:50
+      Points        70
+      Penalty        0  on time
+      Net score     70
+      """,
+  )
+}
+
+test "--pace leaves the punch as it is" with scenarios {
+  report = """
+    Place      Leg  Arrival  Points
+    Start              0:00
+    Marsh    ~7:12     7:12      20
+    Summit  ~15:30    22:42      50
+    Bridge   ~8:30    31:12      10
+    Finish   ~4:53    36:05
+
+    Time       36:05  limit 40:00
+    Points        80
+    Penalty        0  on time
+    Net score     80
+    """
+  expect_report(punched_map, report, options: "--pace 9:00")
+}
+
+test "the limit on a leg is on its running time alone" with scenarios {
+  longest = "277777:46:39"
+  course = punched_table
+    .replace("penalty 4", "penalty 0")
+    .replace("0:15", longest)
+    .replace("3:00 4:30", "{longest} {longest}")
+  with_tool(() => {
+    expect run_command("-", input: course).stdout.contains("A      555555:33:18")
+  })
+}
+
+test "a bad punch or a second one is refused, and its line is named" with scenarios {
+  with_tool(() => {
+    expect run_command("-", input: punched_table + "\npunch 0:10")
+      == refusal(1, "line 12: this is a second 'punch' line")
+    expect run_command("-", input: punched_table.replace("0:15", "15"))
+      == refusal(1, "line 7: '15' isn't a time such as 4:05 or 1:30:00, up to 277777:46:39")
+  })
+}
+
 // The words of each line, without the marks on estimates.
 fn unmarked(report: Str) -> List<List<Text>> {
   report.replace("~", "").lines().map(line => words_of(line))

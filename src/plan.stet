@@ -16,6 +16,7 @@ pub data Plan {
   limit: Seconds,
   penalty_per_minute: Points,
   pace: Pace?,
+  punch: Seconds?,  // none if the file has no such line
   legs: List<List<Leg>>,
 }
   where values.size <= max_controls,
@@ -78,6 +79,7 @@ pub fn Plan.course_at(self, runner_pace: Pace?) -> Course {
       and result.finish == @finish
       and result.limit == @limit
       and result.penalty_per_minute == @penalty_per_minute
+      and result.punch == (@punch else 0)
   }
 
   claim if succeeds { has_times_at(self, runner_pace, result) }
@@ -103,7 +105,7 @@ pub fn Plan.course_at(self, runner_pace: Pace?) -> Course {
     finish: @finish,
     limit: @limit,
     penalty_per_minute: @penalty_per_minute,
-    punch: 0,
+    punch: @punch else 0,
     legs,
   }
 }

@@ -8,6 +8,7 @@ fn one_leg(leg: Leg, pace: Pace?) -> Plan {
     limit: 600,
     penalty_per_minute: 3,
     pace,
+    punch: none,
     legs: [[:given(0), leg], [:given(1), :given(0)]],
   }
 }
