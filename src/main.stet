@@ -56,7 +56,7 @@ fn main() -> u8 {
   }
 
   output = if options.table {
-    table_file.format(course, runner_pace else plan.pace)
+    table_file.format(course, runner_pace else plan.pace, has_punch: plan.punch is not none)
   } else {
     report.format(plan, course, scoring.score(course, search.best_route(course)))
   }

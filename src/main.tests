@@ -404,6 +404,36 @@ test "--pace leaves the punch as it is" with scenarios {
   expect_report(punched_map, report, options: "--pace 9:00")
 }
 
+test "--table prints the punch after the pace, and leaves it out of the legs" with scenarios {
+  printed = """
+    limit 40:00
+    penalty 3
+    start Start
+    finish Finish
+    control Bridge 10
+    control Summit 50
+    control Marsh 20
+    pace 9:00
+    punch 0:20
+
+    to           Start  Bridge  Summit  Marsh  Finish
+    from Start       -    4:52   16:41   6:52    1:12
+    from Bridge   5:19       -   14:01   8:30    4:53
+    from Summit  11:17    8:10       -   8:52   11:18
+    from Marsh    7:46    8:57   15:10      -    8:35
+    from Finish   1:01    4:15   16:31   7:39       -
+    """
+  expect_report(punched_map, printed, options: "--table --pace 9:00")
+}
+
+test "--table prints a punch line even if it's 0:00" with scenarios {
+  with_tool(() => {
+    expect run_command("--table -", input: "punch 0:00:00\n" + spur("10:00", 5)) == CommandResult {
+      stdout: run_command("--table spur").stdout.replace("\n\n", "\npunch 0:00\n\n"),
+    }
+  })
+}
+
 test "the limit on a leg is on its running time alone" with scenarios {
   longest = "277777:46:39"
   course = punched_table

@@ -3,15 +3,17 @@ import unicode
 import ./course { Course }
 import ./times { Pace }
 
-pub fn format(course: Course, pace: Pace?) -> Text {
-  "{settings(course, pace)}\n{align(leg_rows(course))}"
+// `has_punch` is whether the file had a 'punch' line, which is kept even if it's 0:00.
+pub fn format(course: Course, pace: Pace?, has_punch: Bool) -> Text {
+  "{settings(course, pace, has_punch)}\n{align(leg_rows(course))}"
 }
 
-fn settings(course: Course, pace: Pace?) -> Text {
+fn settings(course: Course, pace: Pace?, has_punch: Bool) -> Text {
   var text = "limit {times.format(course.limit)}\npenalty {course.penalty_per_minute}\n"
   text.add("start {course.names[course.start]}\nfinish {course.names[course.finish]}\n")
   for control, value in course.values { text.add("control {course.names[control]} {value}\n") }
   if pace is some(seconds) { text.add("pace {times.format(seconds)}\n") }
+  if has_punch { text.add("punch {times.format(course.punch)}\n") }
   text
 }
 

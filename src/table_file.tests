@@ -14,7 +14,7 @@ test "a loop has one row and one column for its start, and a wide name is lined 
     from 山小屋 0:00 -
     """)
     .course_at(none)
-  expect format(course, none) == """
+  expect format(course, none, has_punch: false) == """
     limit 1:30:00
     penalty 0
     start 山小屋
@@ -43,7 +43,7 @@ test "names that differ only in what can't be seen read back as they were" {
     at {unseen} 300 0 0
     """)
     .course_at(none)
-  expect course_file.parse(format(course, 420)).course_at(none) == course
+  expect course_file.parse(format(course, 420, has_punch: false)).course_at(none) == course
 }
 
 // The search is given nothing but the course, so it then finds the same route.
@@ -66,7 +66,8 @@ test "a drawn file's table reads back as the same course, with or without the pa
     }
 
     course = plan.course_at(pace)
-    written = course_file.parse(format(course, pace))
+    written = course_file.parse(format(course, pace, has_punch: plan.punch is not none))
+    expect written.punch == plan.punch
     expect written.course_at(pace) == course and written.course_at(none) == course
   }
 }
