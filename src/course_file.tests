@@ -62,6 +62,7 @@ fn sheet_of(plan: Plan, runner_pace: Pace? = none) -> Sheet {
     finish: course.names[course.finish],
     controls: List.filled_by(course.values.size, at => (course.names[at], Int(course.values[at]))),
     pace: if (runner_pace else plan.pace) is some(pace) { Int(pace) } else { none },
+    punch: if plan.punch is none { none } else { Int(course.punch) },
     legs,
     estimates,
   }
@@ -283,8 +284,8 @@ test "a line or a word too few or too many is refused, and a bad line is named" 
   sound =
     sheets.draw_lines(edit rng, control_count, is_loop, :fine, each(Form.plain_table, Form.map))
   for at, words in sound {
-    // A map needn't have any 'leg' lines.
-    if slip == :lost_line and words[0] == "leg" { continue }
+    // A file needn't have any 'leg' or 'punch' lines.
+    if slip == :lost_line and words[0] is "leg" | "punch" { continue }
 
     var lines = copy sound
     word = rng.below(words.size)

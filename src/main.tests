@@ -480,6 +480,22 @@ test "solving what --table prints gives the same report as its file, but for the
   })
 }
 
+test "a drawn file gets the same report with a punch of 0:00 as with none" (
+  seed: u32,
+  is_loop: Bool,
+  form: Form,
+) with scenarios {
+  var rng = random.new(seed)
+  with_tool(() => {
+    control_count = rng.between(0, 5)
+    lines = sheets.draw_lines(edit rng, control_count, is_loop, :coarse, form)
+    file = sheets.file_of(edit rng, lines.filter(words => words[0] != "punch"))
+    plain = run_command("-", input: file)
+    expect plain.exit_code == 0
+    expect run_command("-", input: "{file}punch 0:00") == plain
+  })
+}
+
 fn expect_best(run: CommandResult, sheet: Sheet) {
   expect run.exit_code == 0 and run.stderr == ""
 

@@ -26,10 +26,14 @@ pub fn read_sheet(file: Str, runner_pace: Int? = none) -> Sheet? {
   if pace_lines > 0 { sheet.pace = try read_time(try setting(lines, "pace")) }
   if sheet.pace == 0 or (pace_lines == 0 and runner_pace is not none) { return none }
 
+  punch_lines = following(lines, "punch").size
+  if punch_lines > 0 { sheet.punch = try read_time(try setting(lines, "punch")) }
+
   // Besides the settings and the controls, there may only be a map's lines, or only a table's.
   map_lines = lines.count(words => words[0] is "climb" | "at" | "leg")
   table_lines = lines.count(words => words[0] is "to" | "from")
-  if lines.size != 4 + pace_lines + sheet.controls.size + max(map_lines, table_lines) {
+  if lines.size
+      != 4 + pace_lines + punch_lines + sheet.controls.size + max(map_lines, table_lines) {
     return none
   }
 

@@ -10,7 +10,8 @@ pub fn run(sheet: Sheet, stops: [Text]) -> Replay {
   var report: List<List<Text>> = [["Place", "Leg", "Arrival", "Points"], [sheet.start, "0:00"]]
   var here = sheet.start, seconds = 0, points = 0, unpunched = Map.of_pairs(sheet.controls)
   for at, place in stops {
-    leg = sheet.legs[(here, place)]
+    scores = unpunched.get(place) is some(worth) and worth > 0
+    leg = sheet.legs[(here, place)] + if scores { sheet.punch else 0 } else { 0 }
     seconds += leg
     mark = if sheet.estimates.has((here, place)) { "~" } else { "" }
     var row: List<Text> = [place, "{mark}{clock(leg)}", clock(seconds)]

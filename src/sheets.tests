@@ -12,6 +12,7 @@ pub data Sheet {
   finish: Text,
   controls: List<(Text, Int)>,  // in the order that they're listed
   pace: Int? = none,
+  punch: Int? = none,
   legs: Map<(Text, Text), Int>,
   estimates: Set<(Text, Text)> = Set(),
 }
@@ -27,7 +28,7 @@ pub fn Sheet.places(self) -> List<Text> {
 pub fn Sheet.numbered(self) -> Course {
   places = @places()
   legs = places.map(origin => places.map(place => Seconds(@legs[(origin, place)])))
-  course_of(@controls.map(((_, value)) => Points(value)), legs, @limit, @penalty)
+  course_of(@controls.map(((_, value)) => Points(value)), legs, @limit, @penalty, @punch else 0)
 }
 
 // Times are multiples of `step`. Coarse ones make for ties, and for finishes just on a minute.
@@ -41,7 +42,7 @@ pub table Scale | step: Int | longest: Int | most_points: Int | widest: Int | mo
 const names: List<Text> = [
   "a", "A", "aa", "ab", "Å", "山", "0", "1", "01", "31", "1:00", "-", "to", "from", "start",
   "finish", "control", "limit", "penalty", "Time", "Place", "run", "old-mill", "St.Olaf's", "pace",
-  "at", "leg", "~",
+  "at", "leg", "~", "punch",
 ]
 
 pub fn draw(edit rng: Rng, control_count: Size, is_loop: Bool, scale: Scale) -> Sheet {
@@ -64,6 +65,11 @@ pub fn draw(edit rng: Rng, control_count: Size, is_loop: Bool, scale: Scale) -> 
     for place in sheet.places() {
       sheet.legs[(origin, place)] = if origin == place { 0 } else { draw_time(edit rng, scale) }
     }
+  }
+
+  // A short punch leaves more controls worth a visit.
+  if rng.chance(0.5) {
+    sheet.punch = draw_time(edit rng, scale) / [1, 6][rng.below(2)]
   }
 
   sheet
@@ -129,6 +135,9 @@ fn Sheet.shuffled_with(self, edit rng: Rng, take lines: List<List<Text>>) -> Lis
     ["finish", @finish],
   ])
   if @pace is some(pace) { lines.push(["pace", in_minutes(pace)]) }
+  if @punch is some(punch) {
+    lines.push(["punch", pick(edit rng, [in_minutes(punch), in_hours(punch)])])
+  }
 
   // The controls' order settles ties, so they keep it, and fill gaps that are shuffled in.
   for _ in @controls { lines.push([]) }
