@@ -49,6 +49,7 @@ pub fn total_value(course: Course, set: ControlSet) -> Int {
 }
 
 pub fn total_punching(course: Course, set: ControlSet) -> Int {
+  if course.punch == 0 { return 0 }  // This runs for every set, so it's worth skipping the loop.
   var total = 0
   for control in 0..course.values.size {
     if has(set, control) { total += course.punch_at(control) }

@@ -2,11 +2,12 @@
 # Runs the built program, $PROGRAM, on courses of eighteen controls whose best result is known.
 set -eu
 
-# Usage: course LIMIT PENALTY VALUE TRAIL OTHER
+# Usage: course LIMIT PENALTY VALUE TRAIL OTHER [PUNCH]
 # A one-way trail leads from the start, p0, past every control to the finish, p19. Each of its legs
 # takes TRAIL, and every other leg takes OTHER. The file lists the controls in a shuffled order.
 course() {
   printf 'limit %s\npenalty %s\nstart p0\nfinish p19\n' "$1" "$2"
+  if [ $# -gt 5 ]; then echo "punch $6"; fi
   for i in $(seq 18); do echo "control p$((i * 7 % 19)) $3"; done
   echo "to $(seq -s ' ' -f 'p%g' 0 19)"
   for from in $(seq 0 19); do
@@ -61,6 +62,24 @@ solve 4:00 100 10 1:00 1:00
 [ "$(grep -o '^p[0-9]*' out | cut -c2- | sort -n | paste -s -d ' ' -)" = '0 2 7 14 19' ]
 expect_line 'Net score 30'
 
+# Eighteen punches make the whole trail one second too long, but waypoints take none.
+solve 23:29 7 10 1:00 30:00 0:15
+expect_line 'Time 23:30 limit 23:29'
+expect_line 'Net score 173'
+solve 19:00 7 0 1:00 30:00 0:15
+expect_line 'Time 19:00 limit 19:00'
+
+# The trail is the quickest way to run, but its punches make it late, so the route leaves it.
+solve 30:00 100 10 1:00 29:00 1:00
+expect_line 'Time 29:00 limit 30:00'
+expect_line 'Net score 0'
+
+# The punch is as long as it may be, too.
+solve 0:00 0 999999999 $longest $longest $longest
+expect_line 'Time 10277777:46:03 limit 0:00'
+solve 0:00 999999999 999999999 $longest $longest $longest
+expect_line 'Net score -16666666983333333'
+
 # Usage: map PACE CLIMB STEP
 # From the start, p0, to the finish, p19, each place is STEP metres east, north and up from the last.
 map() {
@@ -89,6 +108,10 @@ expect_line 'Net score 178'
 solve_both_ways --pace 4:00
 expect_line 'p19 ~2:34 48:46'
 expect_line 'Net score 180'
+echo 'punch 0:15' >> in
+solve_both_ways --pace 4:00
+expect_line 'p18 ~2:49 50:42 10'
+expect_line 'p19 ~2:34 53:16'
 
 # The map is as large and as steep as it may be. Its longest leg fits at 0:49, but not at 0:50.
 map $longest 999 1052631 > in
