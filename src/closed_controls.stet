@@ -4,7 +4,8 @@
 import ./course { Course, Seconds, max_best_seconds, max_controls, max_places }
 import ./outcomes
 import ./race {
-  are_places, finish_time, is_as_good, is_matched, is_route, net_score, points_of, ties,
+  are_places, finish_time, is_as_good, is_matched, is_route, net_score, points_of, punching_time,
+  ties,
 }
 
 pub spec fn avoids(stops: [Int], closed: [Int]) -> Bool {
@@ -161,6 +162,7 @@ spec fn stands_for(part: Part, stops: [Int], route: [Int]) -> Bool {
 proof fn same_result(whole: Course, part: Part, stops: [Int], route: [Int]) {
   require is_part(whole, part), stands_for(part, stops, route)
   claim is_route(part.course, stops) == is_route(whole, route)
+  claim punching_time(part.course, stops) == punching_time(whole, route)
   claim finish_time(part.course, stops) == finish_time(whole, route)
   claim points_of(part.course, stops) == points_of(whole, route)
   claim net_score(part.course, stops) == net_score(whole, route)
@@ -170,6 +172,8 @@ proof fn same_result(whole: Course, part: Part, stops: [Int], route: [Int]) {
     same_result(whole, part, stops[..last], route[..last])
     race.one_more_stop(part.course, stops[..last], stops[last])
     race.one_more_stop(whole, route[..last], route[last])
+    race.one_more_punch(part.course, stops[..last], stops[last])
+    race.one_more_punch(whole, route[..last], route[last])
   }
 }
 

@@ -1,7 +1,7 @@
 // A set of controls is a number, whose bit c is 1 if it has control c. So the sets of n controls
 // are the numbers below 2^n, and each comes after all of its subsets.
-import ./course { Course, max_controls }
-import ./race { points_of }
+import ./course { Course, max_controls, max_number }
+import ./race { points_of, punching_time }
 
 pub type ControlSet = Int where 0 <= it < 1 << max_controls
 pub type Control = Int where 0 <= it < max_controls
@@ -48,7 +48,15 @@ pub fn total_value(course: Course, set: ControlSet) -> Int {
   total
 }
 
+pub spec fn punching_of(course: Course, set: ControlSet) -> Int {
+  range_list(0, course.values.size)
+    .sum(control => if has(set, control) { course.punch_at(control) } else { 0 })
+}
+
 pub fn total_punching(course: Course, set: ControlSet) -> Int {
+  claim result == punching_of(course, set)
+  claim 0 <= result <= max_controls * max_number
+
   if course.punch == 0 { return 0 }  // This runs for every set, so it's worth skipping the loop.
   var total = 0
   for control in 0..course.values.size {
@@ -78,6 +86,14 @@ pub proof fn scores_at_least(course: Course, stops: [Int], set: ControlSet) {
 
 pub proof fn scores_what_it_visits(course: Course, stops: [Int]) {
   claim points_of(course, stops) == value_of(course, visited_by(stops, course.values.size))
+}
+
+pub proof fn punches_its_set(course: Course, stops: [Int], set: ControlSet) {
+  require every control in 0..course.values.size {
+    course.punch_at(control) == 0 or stops.has(control) == has(set, control)
+  }
+
+  claim punching_time(course, stops) == punching_of(course, set)
 }
 
 pub proof fn extra_control_scores_more(

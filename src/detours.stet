@@ -51,4 +51,8 @@ proof fn skipping_adds_one_leg(course: Course, stops: [Int], first: Int, end: In
   require 0 <= first < end <= stops.size
   claim finish_time(course, stops[..first] + stops[end..])
     <= finish_time(course, stops) + max_number
+
+  race.fewer_punches(course, stops, stops[..first] + stops[end..])
+  prove running_time(course, course.start, stops[..first] + stops[end..])
+    <= running_time(course, course.start, stops) + max_number
 }

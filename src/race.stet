@@ -132,6 +132,29 @@ pub proof fn one_more_stop(course: Course, stops: [Int], place: Int) {
   }
 }
 
+pub proof fn one_more_punch(course: Course, stops: [Int], place: Int) {
+  claim punching_time(course, stops + [place])
+    == punching_time(course, stops) + if stops.has(place) { 0 } else { course.punch_at(place) }
+
+  if course.is_control(place) and not stops.has(place) {
+    sum_differs_at(
+      range_list(0, course.values.size),
+      place,
+      control => if (stops + [place]).has(control) and course.values[control] > 0 {
+        course.punch
+      } else {
+        0
+      },
+      control => if stops.has(control) and course.values[control] > 0 { course.punch } else { 0 },
+    )
+  }
+}
+
+pub proof fn fewer_punches(course: Course, stops: [Int], fewer: [Int]) {
+  require every stop in fewer { stops.has(stop) }
+  claim 0 <= punching_time(course, fewer) <= punching_time(course, stops)
+}
+
 // Running one way and then another takes the time of both.
 pub proof fn times_add_up(course: Course, origin: Int, first: [Int], second: [Int]) {
   claim running_time(course, origin, first + second)

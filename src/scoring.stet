@@ -1,6 +1,6 @@
 // Works out a route's arrival times, points and penalty.
 import ./course { Course, max_number }
-import ./race { are_places, end_of, finish_time, net_score, penalty_at, points_of }
+import ./race { are_places, end_of, finish_time, net_score, penalty_at, points_of, running_time }
 
 // A route may take this long, and its penalty still fits in 64 bits at the highest rate.
 pub const max_route_seconds = 500 * max_number
@@ -60,6 +60,10 @@ pub fn score(course: Course, stops: [Int]) -> Scorecard {
   // offers.
   claim result.net <= course.values.sum()
 
+  // A runner only ever stands still where they gain points, and never gains any without doing so.
+  claim result.seconds - running_time(course, course.start, stops)
+    == result.arrivals.sum(arrival => if arrival.points > 0 { course.punch } else { 0 })
+
   var arrivals = List<Arrival>(), here = course.start, seconds = 0, points = 0
   for at, place in stops {
     invariant here == end_of(course.start, stops[..at])
@@ -68,6 +72,8 @@ pub fn score(course: Course, stops: [Int]) -> Scorecard {
 
     proof race.times_add_up(course, course.start, stops[..at + 1], stops[at + 1..])
     proof race.one_more_stop(course, stops[..at], place)
+    proof race.one_more_punch(course, stops[..at], place)
+    proof race.fewer_punches(course, stops, stops[..at + 1])
     is_new_control = course.is_control(place) and not stops[..at].has(place)
     earned = if is_new_control { course.values[place] } else { 0 }
     seconds += course.legs[here][place]

@@ -4,8 +4,11 @@ import ./control_sets {
   Control, ControlSet, has, set_count, size_of, total_punching, visits_all, without,
 }
 import ./course { Course, max_controls, max_number, max_places }
-import ./race { are_places, end_of, finish_time, is_route, leads, leg_time }
-import ./ways { Way, are_quickest, quickest_from, quickest_ways }
+import ./race { are_places, end_of, finish_time, is_route, leads, leg_time, running_time }
+import ./ways {
+  Way, are_quickest, can_pass, can_run, can_run_on, can_run_way, no_way_is_quicker, is_clear,
+  is_way, quickest_from, quickest_ways,
+}
 
 type Row = [Int; max_places]
 
@@ -25,18 +28,40 @@ spec fn are_rows(course: Course, ways: [List<Way>], rows: [Row]) -> Bool {
 spec fn is_row(course: Course, ways: [List<Way>], earlier: [Row], row: Row) -> Bool {
   set = earlier.size
   if not (are_quickest(course, ways) and set < set_count(course)) { return false }
-  every place in 0..course.names.size {
+  is_settled(course, set, row) and every place in 0..course.names.size {
     0 <= row[place] <= (size_of(set) + 1) * max_number
       and if set == 0 {
         row[place] == ways[course.start][place].seconds
       } else {
-        is_least(ways, earlier, place, course.values.size, row[place])
+        is_reached(course, earlier, place, row[place])
+          and if place < course.values.size and has(set, place) {
+            row[place] <= earlier[without(set, place)][place]
+          }
       }
   }
 }
 
+// No time would improve by one more leg, from a place that's free to pass.
+spec fn is_settled(course: Course, punched: ControlSet, row: Row) -> Bool {
+  every via in 0..course.names.size {
+    every place in 0..course.names.size {
+      if can_pass(course, punched, via) { row[place] <= row[via] + leg_time(course, via, place) }
+    }
+  }
+}
+
+// Whether a runner can be at the place in this time, with the set that comes after those of
+// `earlier`, by some way on from the last of its controls.
+spec fn is_reached(course: Course, earlier: [Row], place: Int, seconds: Int) -> Bool {
+  set = earlier.size
+  set < set_count(course) and any last in 0..course.values.size {
+    has(set, last)
+      and can_run(course, set, last, place, seconds - earlier[without(set, last)][last])
+  }
+}
+
 // Whether `seconds` is the least time to the place for the set that comes after those of `earlier`,
-// if one of the first `count` controls is the last that's visited.
+// if one of the first `count` controls is the last that's visited, and one of `ways` leads on.
 spec fn is_least(ways: [List<Way>], earlier: [Row], place: Int, count: Int, seconds: Int) -> Bool {
   set = earlier.size
   if not (set < 1 << max_controls and 0 <= place < max_places and count <= max_controls) {
@@ -95,21 +120,130 @@ fn next_row(course: Course, ways: [List<Way>], rows: [Row], set: ControlSet) -> 
     lower_to(edit row, rows[others][last], ways[last])
   }
 
+  proof least_is_reached(course, ways, rows, row)
+
   // If punching takes no time, the ways already pass any control that helps.
-  if course.punch > 0 { pass_again(course, ways, set, edit row) }
+  if course.punch > 0 { pass_again(course, ways, rows, set, edit row) }
   row
+}
+
+// Each time can really be run, and only a way past a control that takes time to punch could beat
+// it.
+spec fn is_draft(course: Course, earlier: [Row], row: Row) -> Bool {
+  is_settled(course, 0, row) and every place in 0..course.names.size {
+    0 <= row[place] <= max_places * max_number and is_reached(course, earlier, place, row[place])
+  }
+}
+
+proof fn least_is_reached(course: Course, ways: [List<Way>], earlier: [Row], row: Row) {
+  require are_quickest(course, ways), earlier.size < set_count(course)
+  require every place in 0..course.names.size {
+    0 <= row[place] <= max_places * max_number
+      and is_least(ways, earlier, place, course.values.size, row[place])
+  }
+
+  claim is_draft(course, earlier, row)
+
+  prove every last in 0..course.values.size {
+    every place in 0..course.names.size {
+      can_run(course, earlier.size, last, place, ways[last][place].seconds)
+    }
+  } by {
+    can_run_way(course, earlier.size, last, place, ways[last][place])
+  }
 }
 
 // The ways keep clear of the controls that score, but those of the set are now free to pass. So
 // this goes on from each of them, until that improves no time.
-fn pass_again(course: Course, ways: [List<Way>], set: ControlSet, edit row: Row) {
+fn pass_again(course: Course, ways: [List<Way>], rows: [Row], set: ControlSet, edit row: Row) {
+  proved require are_quickest(course, ways), rows.size == set, is_draft(course, rows, row)
+  claim is_draft(course, rows, row) and is_settled(course, set, row)
+  claim every place in 0..course.names.size { row[place] <= (old row)[place] }
+  claim terminates
+
   loop {
+    invariant is_draft(course, rows, row)
+    invariant every place in 0..course.names.size { row[place] <= (old row)[place] }
+    decreases total_time(course, row)
+
     before = row
     for via in 0..course.values.size {
-      if has(set, via) { lower_to(edit row, row[via], ways[via]) }
+      invariant is_draft(course, rows, row)
+      invariant every place in 0..course.names.size { row[place] <= before[place] }
+      invariant every place in course.names.size..max_places { row[place] == before[place] }
+      invariant every passed in 0..via {
+        every place in 0..course.names.size {
+          if has(set, passed) {
+            row[place] <= before[passed] + leg_time(course, passed, place)
+          }
+        }
+      }
+
+      if has(set, via) {
+        spec draft = row
+        lower_to(edit row, row[via], ways[via])
+        proof stays_a_draft(course, ways, rows, via, draft, row)
+      }
     }
 
     if row == before { return }
+    proof total_falls(course, before, row)
+  }
+}
+
+spec fn total_time(course: Course, row: Row) -> Int {
+  range_list(0, course.names.size).sum(place => row[place])
+}
+
+proof fn total_falls(course: Course, before: Row, row: Row) {
+  require row != before, every place in 0..course.names.size { 0 <= row[place] <= before[place] }
+  require every place in course.names.size..max_places { row[place] == before[place] }
+  claim 0 <= total_time(course, row) < total_time(course, before)
+}
+
+proof fn stays_a_draft(
+  course: Course,
+  ways: [List<Way>],
+  earlier: [Row],
+  via: Int,
+  before: Row,
+  row: Row,
+) {
+  spec set = earlier.size
+
+  require are_quickest(course, ways), is_draft(course, earlier, before)
+  require set < set_count(course), course.is_control(via), has(set, via)
+  require every place in 0..course.names.size {
+    row[place] == min(before[place], before[via] + ways[via][place].seconds)
+  }
+
+  claim is_draft(course, earlier, row)
+
+  prove every place in 0..course.names.size {
+    is_reached(course, earlier, place, before[via] + ways[via][place].seconds)
+  } by {
+    prove every last in 0..course.values.size {
+      if has(set, last)
+          and can_run(course, set, last, via, before[via] - earlier[without(set, last)][last]) {
+        can_run(
+          course,
+          set,
+          last,
+          place,
+          before[via] - earlier[without(set, last)][last] + ways[via][place].seconds,
+        )
+      }
+    } by {
+      can_run_on(
+        course,
+        set,
+        last,
+        via,
+        before[via] - earlier[without(set, last)][last],
+        place,
+        ways[via][place],
+      )
+    }
   }
 }
 
@@ -118,6 +252,7 @@ fn pass_again(course: Course, ways: [List<Way>], set: ControlSet, edit row: Row)
 fn lower_to(edit row: Row, reached: Int, onward: [Way]) {
   require onward.size <= max_places
   claim every place, way in onward { row[place] == min((old row)[place], reached + way.seconds) }
+  claim every place in onward.size..max_places { row[place] == (old row)[place] }
 
   for place, way in onward { row[place] = min(row[place], reached + way.seconds) }
 }
@@ -129,38 +264,47 @@ pub fn Timetable.least_time(self, set: ControlSet) -> Int {
   @rows[set][@course.finish] + total_punching(@course, set)
 }
 
-// No route that visits the whole set is quicker than the table says.
+// No route that visits just this set is quicker than the table says.
 pub proof fn Timetable.is_unbeaten(self, set: ControlSet, stops: [Int]) {
-  require set < set_count(@course), is_route(@course, stops), visits_all(stops, set)
+  require is_route(@course, stops), set == control_sets.visited_by(stops, @course.values.size)
   claim @least_time(set) <= finish_time(@course, stops)
 
   never_ahead(self, set, stops)
+  control_sets.punches_its_set(@course, stops, set)
 }
 
 // Wherever a runner goes, they're never ahead of the table.
 proof fn never_ahead(times: Timetable, set: ControlSet, stops: [Int]) {
-  require set < set_count(times.course), are_places(times.course, stops), visits_all(stops, set)
-  claim times.rows[set][end_of(times.course.start, stops)] <= finish_time(times.course, stops)
+  spec course = times.course
+
+  require set < set_count(course), are_places(course, stops), visits_all(stops, set)
+  require is_clear(course, set, stops)
+
+  claim times.rows[set][end_of(course.start, stops)] <= running_time(course, course.start, stops)
+
   decreases stops.size
 
   if stops.last() is some(place) {
     earlier = stops[..stops.size - 1]
-    via = end_of(times.course.start, earlier)
-    if place < times.course.values.size and has(set, place) {
+    via = end_of(course.start, earlier)
+    if place < course.values.size and has(set, place) and not earlier.has(place) {
       never_ahead(times, without(set, place), earlier)
       no_shortcut(times, without(set, place), via, place)
-      prove is_row(times.course, times.ways, times.rows[..set], times.rows[set])
+      prove is_row(course, times.ways, times.rows[..set], times.rows[set])
       prove times.rows[set][place] <= times.rows[without(set, place)][place]
     } else {
       never_ahead(times, set, earlier)
       no_shortcut(times, set, via, place)
     }
+  } else {
+    prove is_row(course, times.ways, times.rows[..set], times.rows[set])
   }
 }
 
-// One more leg can't improve on the table, since it can't improve on the last way that was taken.
+// One more leg can't improve on the table.
 proof fn no_shortcut(times: Timetable, set: ControlSet, via: Int, place: Int) {
   require set < set_count(times.course), times.course.is_place(via), times.course.is_place(place)
+  require can_pass(times.course, set, via)
   claim times.rows[set][place] <= times.rows[set][via] + leg_time(times.course, via, place)
 
   prove is_row(times.course, times.ways, times.rows[..set], times.rows[set])
@@ -172,13 +316,17 @@ pub fn Timetable.route(self, set: ControlSet) -> List<Int> {
   claim is_route(@course, result) and visits_all(result, set)
   claim finish_time(@course, result) == @least_time(set)
 
-  @route_to(set, @course.finish)
+  route = @route_to(set, @course.finish)
+  proof never_ahead(self, set, route)
+  proof control_sets.punches_its_set(@course, route, set)
+  route
 }
 
 fn Timetable.route_to(self, set: ControlSet, place: Int) -> List<Int> {
   require set < set_count(@course), @course.is_place(place)
   claim leads(@course, @course.start, result, place) and visits_all(result, set)
-  claim finish_time(@course, result) == @rows[set][place]
+  claim is_clear(@course, set, result)
+  claim running_time(@course, @course.start, result) <= @rows[set][place]
   claim terminates
   decreases size_of(set)  // So the calls go at most 19 deep.
 
@@ -192,10 +340,35 @@ fn Timetable.route_to(self, set: ControlSet, place: Int) -> List<Int> {
 
 // Finds the control that gave `rows[set][place]` its time, and the way on from there.
 fn Timetable.last_way(self, set: ControlSet, place: Int) -> (Control, Way) {
+  proved require set < set_count(@course), @course.is_place(place)
+  proved require is_reached(@course, @rows[..set], place, @rows[set][place])
+  claim @course.is_control(result.0) and has(set, result.0)
+  claim is_way(@course, set, result.0, place, result.1)
+  claim @rows[without(set, result.0)][result.0] + result.1.seconds <= @rows[set][place]
+  claim never panics
+
   for last in reverse 0..@course.values.size {
+    invariant every later in last..@course.values.size {
+      if has(set, later) {
+        not can_run(
+          @course,
+          set,
+          later,
+          place,
+          @rows[set][place] - @rows[without(set, later)][later],
+        )
+      }
+    }
+
     if not has(set, last) { continue }
-    way = quickest_from(@course, set, last)[place]
-    if @rows[without(set, last)][last] + way.seconds <= @rows[set][place] { return (last, way) }
+    onward = quickest_from(@course, set, last)
+    spare = @rows[set][place] - @rows[without(set, last)][last]
+    if onward[place].seconds <= spare { return (last, onward[place]) }
+    prove not can_run(@course, set, last, place, spare) by {
+      if can_run(@course, set, last, place, spare) {
+        no_way_is_quicker(@course, set, last, onward, place, spare)
+      }
+    }
   }
 
   panic("each time in the table comes from one of its set's controls")

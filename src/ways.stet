@@ -3,7 +3,7 @@
 // control where the runner would have to stop, and depends on which are already punched.
 import ./control_sets { ControlSet, has }
 import ./course { Course, Seconds }
-import ./race { leads, leg_time, running_time }
+import ./race { are_places, end_of, leads, leg_time, running_time }
 
 pub data Way { stops: List<Int>, seconds: Seconds }
 
@@ -48,6 +48,101 @@ pub spec fn are_quickest_from(
 pub spec fn are_quickest(course: Course, ways: [List<Way>]) -> Bool {
   ways.size == course.names.size
     and every origin, row in ways { are_quickest_from(course, 0, origin, row) }
+}
+
+// Unlike a List in code, this has no limit on its size, so any two can be joined.
+spec data Trail { stops: List<Int> }
+
+// Some way, which needn't be the quickest, takes this long.
+pub spec fn can_run(
+  course: Course,
+  punched: ControlSet,
+  origin: Int,
+  destination: Int,
+  seconds: Int,
+) -> Bool {
+  any trail: Trail {
+    leads(course, origin, trail.stops, destination)
+      and is_clear(course, punched, trail.stops)
+      and running_time(course, origin, trail.stops) == seconds
+  }
+}
+
+pub proof fn can_run_way(course: Course, punched: ControlSet, origin: Int, place: Int, way: Way) {
+  require is_way(course, 0, origin, place, way)
+  claim can_run(course, punched, origin, place, way.seconds)
+
+  can_run_trail(course, punched, origin, Trail { stops: way.stops })
+}
+
+pub proof fn can_run_on(
+  course: Course,
+  punched: ControlSet,
+  origin: Int,
+  via: Int,
+  seconds: Int,
+  place: Int,
+  way: Way,
+) {
+  require can_run(course, punched, origin, via, seconds), can_pass(course, punched, via)
+  require is_way(course, 0, via, place, way)
+  claim can_run(course, punched, origin, place, seconds + way.seconds)
+
+  prove every trail: Trail {
+    if leads(course, origin, trail.stops, via)
+        and is_clear(course, punched, trail.stops)
+        and running_time(course, origin, trail.stops) == seconds {
+      can_run(course, punched, origin, place, seconds + way.seconds)
+    }
+  } by {
+    race.times_add_up(course, origin, trail.stops, way.stops)
+    can_run_trail(course, punched, origin, Trail { stops: trail.stops + way.stops })
+  }
+}
+
+proof fn can_run_trail(course: Course, punched: ControlSet, origin: Int, trail: Trail) {
+  spec stops = trail.stops
+
+  require are_places(course, stops), is_clear(course, punched, stops)
+
+  claim can_run(course, punched, origin, end_of(origin, stops), running_time(course, origin, stops))
+}
+
+pub proof fn no_way_is_quicker(
+  course: Course,
+  punched: ControlSet,
+  origin: Int,
+  ways: [Way],
+  place: Int,
+  seconds: Int,
+) {
+  require are_quickest_from(course, punched, origin, ways), can_pass(course, punched, origin)
+  require course.is_place(place), can_run(course, punched, origin, place, seconds)
+  claim ways[place].seconds <= seconds
+
+  prove every trail: Trail {
+    if leads(course, origin, trail.stops, place) and is_clear(course, punched, trail.stops) {
+      ways[place].seconds <= running_time(course, origin, trail.stops)
+    }
+  } by {
+    never_quicker(course, punched, origin, ways, trail.stops)
+  }
+}
+
+proof fn never_quicker(
+  course: Course,
+  punched: ControlSet,
+  origin: Int,
+  ways: [Way],
+  stops: [Int],
+) {
+  require are_quickest_from(course, punched, origin, ways), can_pass(course, punched, origin)
+  require are_places(course, stops), is_clear(course, punched, stops)
+  claim ways[end_of(origin, stops)].seconds <= running_time(course, origin, stops)
+
+  if stops.size > 0 {
+    never_quicker(course, punched, origin, ways, stops[..stops.size - 1])
+  }
 }
 
 // `result[a][b]` is the quickest way from a to b, for a runner who hasn't punched anything.
