@@ -170,7 +170,6 @@ fn pass_again(course: Course, ways: [List<Way>], rows: [Row], set: ControlSet, e
     for via in 0..course.values.size {
       invariant is_draft(course, rows, row)
       invariant every place in 0..course.names.size { row[place] <= before[place] }
-      invariant every place in course.names.size..max_places { row[place] == before[place] }
       invariant every passed in 0..via {
         every place in 0..course.names.size {
           if has(set, passed) {
@@ -270,6 +269,8 @@ pub proof fn Timetable.is_unbeaten(self, set: ControlSet, stops: [Int]) {
   claim @least_time(set) <= finish_time(@course, stops)
 
   never_ahead(self, set, stops)
+
+  // Its running is no quicker than the table's, and its punches are the same.
   control_sets.punches_its_set(@course, stops, set)
 }
 
@@ -291,13 +292,10 @@ proof fn never_ahead(times: Timetable, set: ControlSet, stops: [Int]) {
       never_ahead(times, without(set, place), earlier)
       no_shortcut(times, without(set, place), via, place)
       prove is_row(course, times.ways, times.rows[..set], times.rows[set])
-      prove times.rows[set][place] <= times.rows[without(set, place)][place]
     } else {
       never_ahead(times, set, earlier)
-      no_shortcut(times, set, via, place)
+      no_shortcut(times, set, via, place)  // This leg adds no control to the set.
     }
-  } else {
-    prove is_row(course, times.ways, times.rows[..set], times.rows[set])
   }
 }
 
@@ -306,8 +304,6 @@ proof fn no_shortcut(times: Timetable, set: ControlSet, via: Int, place: Int) {
   require set < set_count(times.course), times.course.is_place(via), times.course.is_place(place)
   require can_pass(times.course, set, via)
   claim times.rows[set][place] <= times.rows[set][via] + leg_time(times.course, via, place)
-
-  prove is_row(times.course, times.ways, times.rows[..set], times.rows[set])
 }
 
 // A route that takes in every control of the set, in the least time.
@@ -330,7 +326,6 @@ fn Timetable.route_to(self, set: ControlSet, place: Int) -> List<Int> {
   claim terminates
   decreases size_of(set)  // So the calls go at most 19 deep.
 
-  prove is_row(@course, @ways, @rows[..set], @rows[set])
   if set == 0 { return @ways[@course.start][place].stops }
   (last, way) = @last_way(set, place)
   earlier = @route_to(without(set, last), last)

@@ -71,8 +71,6 @@ pub spec fn can_run(
 pub proof fn can_run_way(course: Course, punched: ControlSet, origin: Int, place: Int, way: Way) {
   require is_way(course, 0, origin, place, way)
   claim can_run(course, punched, origin, place, way.seconds)
-
-  can_run_trail(course, punched, origin, Trail { stops: way.stops })
 }
 
 pub proof fn can_run_on(
@@ -96,16 +94,7 @@ pub proof fn can_run_on(
     }
   } by {
     race.times_add_up(course, origin, trail.stops, way.stops)
-    can_run_trail(course, punched, origin, Trail { stops: trail.stops + way.stops })
   }
-}
-
-proof fn can_run_trail(course: Course, punched: ControlSet, origin: Int, trail: Trail) {
-  spec stops = trail.stops
-
-  require are_places(course, stops), is_clear(course, punched, stops)
-
-  claim can_run(course, punched, origin, end_of(origin, stops), running_time(course, origin, stops))
 }
 
 pub proof fn no_way_is_quicker(
