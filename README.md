@@ -3,7 +3,8 @@
 Finds the highest-scoring route around an orienteering score course of up to eighteen controls. It
 allows for travel times that differ by direction, and runs late whenever that pays. Among equal
 scores, the quickest route wins. The times come from a table, or are worked out from a map, for any
-runner's pace. A full-size course takes about a tenth of a second, and 42 MB.
+runner's pace. A full-size course takes about a tenth of a second, and 42 MB. With a `punch` line,
+it takes two to four times as long.
 
     $ stet build
     $ tmp/main examples/hill.course
@@ -78,20 +79,36 @@ metre, and adds `climb` times the metres by which the leg ends higher than it st
 nothing. The sum is run at the pace, and rounded up to a whole second. The report marks an estimate, as
 in `~3:30`. To see one, try examples/map.course.
 
+## The time spent punching
+
+    punch 0:15
+
+This optional line, in a table or a map, says how long a runner stops at each control that scores.
+It's written like any other time, and a file can have only one.
+
+- Each control that's worth more than 0 costs one punch, when the route first reaches it. Passing it
+  again costs none. Nor do the start, the finish, or a control that's worth 0.
+- Punches count toward the limit, so the best route may change. A route can't pass a control without
+  punching it, so it may take a slower leg to keep clear of one that isn't worth the stop.
+- As in split times, the Leg and Arrival on the row where a control scores include its punch. An
+  estimate keeps its `~`.
+- The times in a table and on `leg` lines are running time alone.
+
 ## Another runner's pace
 
 `--pace 9:00` solves the course for another runner. Estimates are worked out afresh at that pace.
 Each given time, from a `leg` line or a table, is multiplied by the new pace, divided by the file's,
-and rounded up to a whole second. The limit and the penalty stay. A file with a table needs a `pace`
-line for this, which says what pace it was timed at.
+and rounded up to a whole second. The limit, the penalty and the punch stay. A file with a table
+needs a `pace` line for this, which says what pace it was timed at.
 
-A course is refused if any leg comes to more than 999,999,999 seconds at the pace in use.
+A course is refused if any leg's running time is more than 999,999,999 seconds at the pace in use.
 
 ## Checking every leg
 
 `--table` prints the course as a file with a table, in place of the report, so that you can check or
 edit every leg. It works on either kind of file, and with `--pace`. Solving what it prints gives the
-same route, times and score.
+same route, times and score. Its legs are running time alone. If the file has a `punch` line, even
+of `0:00`, that's printed last before the empty line.
 
     $ tmp/main --table examples/map.course
     limit 25:00
@@ -114,6 +131,8 @@ same route, times and score.
 
 The rules of the race are defined in src/race.stet. These are proved for every course:
 
+- A route's time is its running time, plus one punch for each control on it that's worth more than
+  0 (`score` in src/scoring.stet). That's the time that the other proofs go by.
 - The route leads from the start to the finish. No other route has a higher net score, or the same
   score in less time. That covers routes of any length, including those that repeat places
   (`best_route` in src/search.stet).
@@ -123,26 +142,27 @@ The rules of the race are defined in src/race.stet. These are proved for every c
   time (also `best_route`).
 - The search ends, and no number in it overflows. Its one recursion, at most 19 calls deep, is
   assumed to fit on the stack.
-- Each arrival time is the sum of the legs so far, in the direction that they're run. Each control
-  on the route scores once, at the first visit. Finishing on time is free, each started minute past
-  the limit is charged in full, and the net score is the points less the penalty. None of these
-  totals overflows (src/scoring.stet).
+- Each arrival time is the sum of the legs so far, in the direction that they're run, and of the
+  punches so far. Each control on the route scores once, at the first visit. Finishing on time is
+  free, each started minute past the limit is charged in full, and the net score is the points less
+  the penalty. None of these totals overflows (src/scoring.stet).
 
 These are proved for every map and pace:
 
 - An estimate's length is the straight distance to the nearest metre, plus the climb for any ascent
   (src/terrain.stet).
 - A leg's time is its estimate or its given time at the pace in use, rounded up to a whole second.
-  The rest of the course doesn't change with the pace, and nothing overflows. This step refuses a
-  course just when a leg is too long, or `--pace` has no `pace` line to go by (src/plan.stet).
+  The punch and the rest of the course don't change with the pace, and nothing overflows. This step
+  refuses a course just when a leg's running time is too long, or `--pace` has no `pace` line to go
+  by (src/plan.stet).
 - A slower pace never makes any leg quicker (also src/plan.stet).
 
 These are proved for every file (src/course_file.stet and src/map_lines.stet):
 
 - Reading its text ends, with a course or a refusal, and never panics.
-- If it's accepted, the course has the limit, penalty, start, finish, controls and pace that its
-  lines give, and no two places share a name. Each value goes to the control on its line, and each
-  time in a table to the leg from its row's place to its column's.
+- If it's accepted, the course has the limit, penalty, start, finish, controls, pace and punch that
+  its lines give, and no two places share a name. Each value goes to the control on its line, and
+  each time in a table to the leg from its row's place to its column's.
 - If it's accepted with a `climb` line, every place has an `at` line. Each `leg` line's time goes to
   that leg, in that direction. Every other leg is estimated from that climb and its ends' positions.
 
@@ -156,9 +176,10 @@ end at the scorecard. The rest is only tested:
 - **That a mistake is refused,** including a missing line. Damaged files have to get the same answer
   as from the plain reader.
 - **What's printed.** The command is run on random tables and maps of up to five controls, the maps
-  with `--pace`. Its route is replayed against the course, and every word of the report has to
-  match, with its marks. The result also has to be that of a plain search of all routes. The
-  columns' alignment, the messages and the exit codes are tested on fixed cases.
+  with `--pace`, and half of each with a punch. Its route is replayed against the course, and every
+  word of the report has to match, with its marks. The result also has to be that of a plain search
+  of all routes. The columns' alignment, the messages and the exit codes are tested on fixed cases.
+- **That `punch 0:00` changes nothing in the report,** on random tables and maps.
 - **That what `--table` prints has the same answer.** Random tables and maps of up to eighteen
   controls have to read back as the same course, and smaller ones have to get the same report.
-- **Speed,** on fixed tables and maps of eighteen controls.
+- **Speed,** on fixed tables and maps of eighteen controls, with and without punches.
