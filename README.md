@@ -129,33 +129,31 @@ of `0:00`, that's printed last before the empty line.
 
 ## What's proved, and what's tested
 
-The rules of the race are defined in src/race.stet. These are proved for every course:
+These are proved for every course (src/search.stet and src/scoring.stet), by the rules of the race in
+src/race.stet:
 
-- A route's time is its running time, plus one punch for each control on it that's worth more than
-  0 (`score` in src/scoring.stet). That's the time that the other proofs go by.
-- The route leads from the start to the finish. No other route has a higher net score, or the same
-  score in less time. That covers routes of any length, including those that repeat places
-  (`best_route` in src/search.stet).
-- If another route has the same score and time but other controls, then of the controls that only
-  one of the two visits, the last to be listed is on the other route. That counts controls that are
-  worth 0. And no stretch of the route can be replaced by the direct leg without losing points or
-  time (also `best_route`).
-- The search ends, and no number in it overflows. Its one recursion, at most 19 calls deep, is
-  assumed to fit on the stack.
-- Each arrival time is the sum of the legs so far, in the direction that they're run, and of the
-  punches so far. Each control on the route scores once, at the first visit. Finishing on time is
-  free, each started minute past the limit is charged in full, and the net score is the points less
-  the penalty. None of these totals overflows (src/scoring.stet).
+- A route's time is its running time, plus one punch for each control on it that's worth more
+  than 0. Each arrival time is counted in the same way, with each leg in the direction it's run.
+- Each control on the route scores once, at the first visit.
+- Finishing on time is free, and each started minute past the limit is charged in full. The net
+  score is the points less the penalty.
+- The chosen route leads from the start to the finish. No other route has a higher net score, or the
+  same score in less time, even one that repeats places. Every route is charged its punches, so a
+  runner who passes a control without punching it could do better.
+- If routes tie on score and time, the chosen one does without the controls that are listed later.
+  Of the controls on which two routes differ, the last to be listed decides, even if it's worth 0.
+- The route has no needless detour. Taking the direct leg instead would lose points or time.
+- The search ends, and no number in it or in the score overflows. Its one recursion, at most 19
+  calls deep, is assumed to fit on the stack.
 
-These are proved for every map and pace:
+These are proved for every map or table, at every pace (src/terrain.stet and src/plan.stet):
 
-- An estimate's length is the straight distance to the nearest metre, plus the climb for any ascent
-  (src/terrain.stet).
-- A leg's time is its estimate or its given time at the pace in use, rounded up to a whole second.
-  The punch and the rest of the course don't change with the pace, and nothing overflows. This step
-  refuses a course just when a leg's running time is too long, or `--pace` has no `pace` line to go
-  by (src/plan.stet).
-- A slower pace never makes any leg quicker (also src/plan.stet).
+- An estimate's length is the straight distance to the nearest metre, plus the climb for any ascent.
+- A leg's running time is its estimate or its given time at the pace in use, rounded up to a whole
+  second, and nothing overflows. The punch and the rest of the course don't change with the pace.
+- A file that has been read is refused if a leg's running time is too long, or if `--pace` has no
+  `pace` line to go by, and for no other reason.
+- A slower pace never makes any leg quicker.
 
 These are proved for every file (src/course_file.stet and src/map_lines.stet):
 
@@ -166,8 +164,9 @@ These are proved for every file (src/course_file.stet and src/map_lines.stet):
 - If it's accepted with a `climb` line, every place has an `at` line. Each `leg` line's time goes to
   that leg, in that direction. Every other leg is estimated from that climb and its ends' positions.
 
-That proof begins once each line is split into words and its keyword is recognized, and the others
-end at the scorecard. The rest is only tested:
+The last two take it on trust that the file's lines, words, keywords and times are read rightly.
+Nor do the proofs cover how the command reads its options, passes each step's answer to the next, or
+prints the result. So these are only tested:
 
 - **That a good file is accepted,** with its words, keywords, comments and times such as `4:05` read
   rightly, its controls kept in order and none added. Random courses of up to eighteen controls are
@@ -180,6 +179,8 @@ end at the scorecard. The rest is only tested:
   word of the report has to match, with its marks. The result also has to be that of a plain search
   of all routes. The columns' alignment, the messages and the exit codes are tested on fixed cases.
 - **That `punch 0:00` changes nothing in the report,** on random tables and maps.
-- **That what `--table` prints has the same answer.** Random tables and maps of up to eighteen
-  controls have to read back as the same course, and smaller ones have to get the same report.
+- **That what `--table` prints has the same answer,** at the pace that it was printed for. Random
+  tables and maps of up to eighteen controls have to read back as the same course, and smaller ones
+  have to get the same report. At another pace, its legs are rounded up a second time, so its answer
+  may differ from the original file's.
 - **Speed,** on fixed tables and maps of eighteen controls, with and without punches.
