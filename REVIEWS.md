@@ -50,3 +50,38 @@ None of these counts as a bug, but each could hurt a user.
 5. **`--table` sends a name's control characters to the terminal,** as NOTES.md says. A name with
    ESC `[2J` in it, the code for clearing the screen, is printed as it is. That matters only for a
    file from someone else. Should such a name be refused?
+
+## 2027-01-06, at 4c38397
+
+**No bug found.** This review looked where the one above didn't.
+
+### What was tried
+- **Older builds,** for rules 10 and 12 in NOTES.md. 12,000 random courses that were drawn to have
+  many ties got the same report and `--table`, byte for byte, as from the build before punches
+  (cf24e0d). The 8,433 with tables also got the same report as before maps (593d35f), and the same
+  score and time as from the first version (ffbdca0). Shuffling a file's lines, with the controls
+  kept in order, never changed its report.
+- **40,000 damaged files,** with lines and words dropped, repeated or replaced, some with `--pace`.
+  An independent reader refused the same 36,275, and gave the same table for the rest.
+- **13,716 characters,** each as a name and at either end of one, and a name of three million
+  letters. All read back through `--table` with the same answer.
+- **One file in another:** a course twice, two courses joined, a map followed by its table, and a
+  report as input were refused. A second course in comments changed nothing.
+- **Input and output:** a terminal, a named pipe, closed input, input that comes a byte at a time,
+  non-blocking pipes, a slow reader, signals during a read, and 500 runs on a file that kept being
+  replaced. Also odd file names, and repeated, empty and misspelt options.
+- **Full-size courses with a punch that make the search work hard,** such as a one-way ring, and legs
+  that cost the square of their length. None took as long as 0.4 seconds.
+
+### For the owner to decide
+Neither counts as a bug, but each could hurt a user. The five above are still open.
+
+6. **A slow timed leg can be undone by estimates through a place nearby.** In examples/map.course,
+   the finish is 112 metres from the start. Add `leg Start Bridge 9:00`, say for a river in the way.
+   The route then goes Start, Finish (`run past`), Bridge, and is at Bridge in 4:23, though the river
+   is likely to be in the way from the finish too. If two places share a position, the detour costs
+   nothing at all. This follows the rules, and both legs are marked `~`, but a start and a finish
+   are often close together. Should README.md say to time such a leg from both?
+7. **`limit 1:00` is one minute, though a planner may mean an hour.** With that limit,
+   examples/hill.course nets 2, where `limit 1:00:00` nets 95. README.md says how to write an hour,
+   and the report shows how late the route is, but there's no warning. Is that enough?
