@@ -620,6 +620,45 @@ test "a --pace that isn't a time of at least 0:01 is a wrong command line" with 
   })
 }
 
+const hut_table = """
+  limit 10:00
+  penalty 4
+  start Hut
+  finish Hut
+  control A 10
+  to A Hut
+  from A - 2:50
+  from Hut 3:00 -
+
+  """
+
+test "a line that's hidden in a comment is refused" with scenarios {
+  refused = refusal(1, "line 9: the comment holds a line break, with more text after it")
+  with_tool(() => {
+    expect run_command("-", input: hut_table + "# stops\rpunch 0:15\n") == refused
+    expect run_command(
+      "--table -",
+      input: summit_map.replace("climb 10", "climb 10 # river\u{2028}leg Start Bridge 9:00"),
+    ) == refused
+  })
+}
+
+test "a comment may end in odd breaks, and hold other control characters" with scenarios {
+  course = hut_table.replace("\n", "\r\n")
+    + "# stops\r\r\n#\tbold \u{1b}[1m page\u{c} \u{2028}\t\npunch 0:15 # pin\r"
+  expect_report(course, """
+    Place   Leg  Arrival  Points
+    Hut             0:00
+    A      3:15     3:15      10
+    Hut    2:50     6:05
+
+    Time       6:05  limit 10:00
+    Points       10
+    Penalty       0  on time
+    Net score    10
+    """)
+}
+
 test "a reader that goes away ends the tool with 141" with scenarios {
   with_tool(() => {
     process = start_command("spur")
