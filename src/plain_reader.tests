@@ -2,8 +2,12 @@
 // must never share its code or its limits.
 import ./sheets { Sheet }
 
+pub const odd_breaks: List<Text> = ["\r", "\u{b}", "\u{c}", "\u{85}", "\u{2028}", "\u{2029}"]
+
 // Returns the course with its times at the pace in use, or none if it has to be refused.
 pub fn read_sheet(file: Str, runner_pace: Int? = none) -> Sheet? {
+  if file.lines().any(line => shows_more_lines(line.cut('#').1 else "")) { return none }
+
   lines = file.lines().map(line => words_of(line.cut('#').0)).filter(words => words.size > 0)
   var sheet = Sheet {
     limit: try read_time(try setting(lines, "limit")),
@@ -44,6 +48,14 @@ pub fn read_sheet(file: Str, runner_pace: Int? = none) -> Sheet? {
   }
 
   if map_lines > 0 { with_estimates(sheet, lines) } else { sheet }
+}
+
+// Whether an editor that breaks lines at every odd break would show anything below the comment.
+fn shows_more_lines(comment: Str) -> Bool {
+  var shown = Text(comment)
+  for odd_break in odd_breaks { shown = shown.replace(odd_break, "\n") }
+  (_, below) = shown.cut('\n')
+  (below else "").trim_chars(ascii_set(" \t\n")) != ""
 }
 
 fn read_table(lines: [List<Text>], places: List<Text>) -> Map<(Text, Text), Int>? {
