@@ -20,6 +20,9 @@ None.
     than 0.
 12. A file with no `punch` line, or with `punch 0:00`, gets the same report as it got without the
     line before there were punches.
+13. No text after a line break of any kind is silently taken as part of a comment.
+
+Rules 10 and 12 don't cover a file that's refused for the sake of rule 13.
 
 ## Other rules
 - A route may pass a control again, for no points, and may run past the start or the finish. The

@@ -48,6 +48,10 @@ pipe ends the command quietly, with 141.
 - A name is one word, and its case matters. The start and the finish may be the same place, but
   neither can be a control.
 - Lines and columns may be in any order, and `#` begins a comment. The file is UTF-8.
+- A line ends at a line feed, with or without a carriage return before it. Some editors also start a
+  new line at an *odd break*: any other carriage return, a vertical tab, a form feed, U+0085, U+2028
+  or U+2029. So an odd break in a comment is refused, unless only spaces, tabs or more odd breaks
+  follow it on its line. Anything else in a comment is ignored.
 - A file needn't end with a line break. So one that's cut off inside its last number can go
   unnoticed: `control Summit 50` would be read as `control Summit 5`.
 
@@ -174,6 +178,9 @@ prints the result. So these are only tested:
   have to get the same legs as from a second, plain reader, at several paces.
 - **That a mistake is refused,** including a missing line. Damaged files have to get the same answer
   as from the plain reader.
+- **That no line hides in a comment.** Each line of a random file is moved into the comment above
+  it, behind an odd break, and has to be refused. Random comments have to get the same answer as from
+  the plain reader.
 - **What's printed.** The command is run on random tables and maps of up to five controls, the maps
   with `--pace`, and half of each with a punch. Its route is replayed against the course, and every
   word of the report has to match, with its marks. The result also has to be that of a plain search

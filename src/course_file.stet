@@ -148,7 +148,14 @@ fn read_plan(lines: [Line]) -> Plan {
 fn split_lines(text: Str) -> List<Line> {
   var lines = List<Line>()
   for index, line in text.lines() {
-    (content, _) = line.cut('#')
+    (content, comment) = line.cut('#')
+    if comment is some(remark) and hides_text(remark) {
+      fail Mistake {
+        line_number: index + 1,
+        message: "the comment holds a line break, with more text after it",
+      }
+    }
+
     words = content.words().map(word => Text(word))
     keyword = words.first() else continue
     kind = Kind.all.first_where(kind => kind.keyword == keyword) else {
@@ -160,6 +167,20 @@ fn split_lines(text: Str) -> List<Line> {
   }
 
   lines
+}
+
+// Whether text follows an odd break, so that some editors would show it outside the comment.
+fn hides_text(comment: Str) -> Bool {
+  var is_past_break = false
+  for char in comment.chars {
+    match char {
+      '\r' | '\u{b}' | '\u{c}' | '\u{85}' | '\u{2028}' | '\u{2029}' => is_past_break = true
+      ' ' | '\t' => {}
+      else => if is_past_break { return true }
+    }
+  }
+
+  false
 }
 
 fn only_line(lines: [Line], kind: Kind) -> Line {
