@@ -659,6 +659,32 @@ test "a comment may end in odd breaks, and hold other control characters" with s
     """)
 }
 
+test "a name that can't be shown is refused, with or without --table" with scenarios {
+  with_tool(() => {
+    for arguments in ["-", "--table -"] {
+      expect run_command(arguments, input: hut_table.replace("A", "Br\u{1b}[2Jidge"))
+        == refusal(1, `line 5: the name 'Br\x1b[2Jidge' holds a character that can't be shown`)
+      expect run_command(arguments, input: hut_table.replace("Hut", "Hut\u{202e}"))
+        == refusal(1, `line 3: the name 'Hut\xe2\x80\xae' holds a character that can't be shown`)
+    }
+  })
+}
+
+test "--table keeps a name's accents and direction marks" with scenarios {
+  printed = """
+    limit 10:00
+    penalty 4
+    start Hut
+    finish Hut
+    control Höhe\u{200f} 10
+
+    to          Hut  Höhe\u{200f}
+    from Hut      -  3:00
+    from Höhe\u{200f}  2:50     -
+    """
+  expect_report(hut_table.replace("A", "Höhe\u{200f}"), printed, options: "--table")
+}
+
 test "a reader that goes away ends the tool with 141" with scenarios {
   with_tool(() => {
     process = start_command("spur")
