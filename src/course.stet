@@ -13,6 +13,15 @@ pub const max_best_seconds = (2 * max_controls + 1) * max_number
 pub type Seconds = Int where 0 <= it <= max_number
 pub type Points = Int where 0 <= it <= max_number
 
+// A name is printed as it is, and may come from someone else's file. So it can't hold a control
+// character, a line break, or a code that turns the text after it around. Char.is_unsafe_to_print
+// won't do here, as it also takes in the direction marks, which a name may hold.
+pub fn can_be_shown(name: Str) -> Bool {
+  name.chars.all(char => {
+    Int(char) is not 0x00..=0x1f | 0x7f..=0x9f | 0x2028..=0x202e | 0x2066..=0x2069
+  })
+}
+
 // Places are numbered from 0. The controls come first, and then the start and the finish, which may
 // be one place.
 pub data Course {
@@ -27,6 +36,7 @@ pub data Course {
 }
   where values.size <= max_controls,
     names.size <= max_places,
+    every name in names { can_be_shown(name) },
     values.size <= start < names.size,
     values.size <= finish < names.size,
     legs.size == names.size,

@@ -380,3 +380,22 @@ test "only a line feed or an odd break can end a comment's line" {
   refused = first_characters().filter(character => read_or_refuse("#{character}x\n{hill}") is none)
   expect refused == (odd_breaks + ["\n"]).sorted()
 }
+
+test "a name is refused for just the characters that can't be shown" {
+  set_time_limit(120s)
+  (old_name, line_number) = each(("S", 3), ("F", 4), ("top", 5))
+  for character in first_characters() {
+    if character is " " | "\t" | "\n" | "\r" | "\u{c}" | "#" { continue }
+    name = "a{character}b"
+    if plain_reader.is_unprintable(character.char_list()[0]) {
+      expect mistake_after(old_name, name)
+        == "{line_number}: the name '{name}' holds a character that can't be shown"
+    } else {
+      expect parse(hill.replace(old_name, name)).names.has(name)
+    }
+  }
+}
+
+test "a tab, a carriage return or a form feed still separates words" {
+  expect parse(hill.replace(" ", each("\t", "\r", "\u{c}"))).course_at(none) == hill_course()
+}

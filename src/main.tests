@@ -685,6 +685,46 @@ test "--table keeps a name's accents and direction marks" with scenarios {
   expect_report(hut_table.replace("A", "Höhe\u{200f}"), printed, options: "--table")
 }
 
+// Draws a character that can't be printed, or one of their neighbours, or a joiner or a mark.
+fn draw_odd_character(edit rng: random.Rng) -> Char {
+  ranges = [(0, 0x20), (0x7e, 0xa0), (0x200c, 0x200f), (0x2027, 0x202f), (0x2065, 0x206a)]
+  (low, high) = ranges[rng.below(ranges.size)]
+  Char.of(u32(rng.between(low, high))) else never
+}
+
+test "whatever word has an odd character, nothing that's printed can disturb a terminal" (
+  seed: u32,
+  is_loop: Bool,
+  form: Form,
+) with scenarios {
+  var rng = random.new(seed)
+  with_tool(() => {
+    control_count = rng.below(3)
+    sound = sheets.draw_lines(edit rng, control_count, is_loop, :coarse, form)
+
+    // A word is changed wherever it's used, so that a renamed place still fits the other lines.
+    for word in Set.of(sound.flat_map(words => words)) {
+      odd = draw_odd_character(edit rng)
+      changed = sheets.pick(edit rng, ["{odd}{word}", "{word}{odd}", "{word}{odd}x"])
+      lines = sound.map(words => words.map(each_word => if each_word == word {
+        changed
+      } else {
+        each_word
+      }))
+
+      file = sheets.file_of(edit rng, lines)
+      run = run_command(sheets.pick(edit rng, ["-", "--table -"]), input: file)
+      shown = run.stdout.replace("\n", "") + run.stderr.trim_suffix("\n")
+      expect not shown.char_list().any(char => plain_reader.is_unprintable(char))
+      if plain_reader.read_sheet(file) is none {
+        expect run.exit_code == 1 and run.stdout == ""
+      } else {
+        expect run.exit_code == 0
+      }
+    }
+  })
+}
+
 test "a reader that goes away ends the tool with 141" with scenarios {
   with_tool(() => {
     process = start_command("spur")

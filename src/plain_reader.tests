@@ -4,6 +4,13 @@ import ./sheets { Sheet }
 
 pub const odd_breaks: List<Text> = ["\r", "\u{b}", "\u{c}", "\u{85}", "\u{2028}", "\u{2029}"]
 
+pub fn is_unprintable(char: Char) -> Bool {
+  char < ' '
+    or '\u{7f}' <= char <= '\u{9f}'
+    or "\u{2028}\u{2029}\u{202a}\u{202b}\u{202c}\u{202d}\u{202e}".char_list().has(char)
+    or "\u{2066}\u{2067}\u{2068}\u{2069}".char_list().has(char)
+}
+
 // Returns the course with its times at the pace in use, or none if it has to be refused.
 pub fn read_sheet(file: Str, runner_pace: Int? = none) -> Sheet? {
   if file.lines().any(line => shows_more_lines(line.cut('#').1 else "")) { return none }
@@ -25,6 +32,7 @@ pub fn read_sheet(file: Str, runner_pace: Int? = none) -> Sheet? {
 
   places = sheet.places().sorted()
   if sheet.controls.size > 18 or Set.of(places).size != places.size { return none }
+  if places.join("").char_list().any(char => is_unprintable(char)) { return none }
 
   pace_lines = following(lines, "pace").size
   if pace_lines > 0 { sheet.pace = try read_time(try setting(lines, "pace")) }

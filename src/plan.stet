@@ -1,5 +1,5 @@
 // A course as its file gives it, and the times that a runner of any pace takes on it.
-import ./course { Course, Points, Seconds, max_controls, max_number, max_places }
+import ./course { Course, Points, Seconds, can_be_shown, max_controls, max_number, max_places }
 import ./terrain { FlatMetres }
 import ./times { Pace }
 
@@ -21,6 +21,7 @@ pub data Plan {
 }
   where values.size <= max_controls,
     names.size <= max_places,
+    every name in names { can_be_shown(name) },
     values.size <= start < names.size,
     values.size <= finish < names.size,
     legs.size == names.size,
