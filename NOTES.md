@@ -21,8 +21,11 @@ None.
 12. A file with no `punch` line, or with `punch 0:00`, gets the same report as it got without the
     line before there were punches.
 13. No text after a line break of any kind is silently taken as part of a comment.
+14. Whatever the file holds, none of U+0000 to U+001F, U+007F to U+009F, U+2028 to U+202E and U+2066
+    to U+2069 is ever printed, except the line feed that ends a line.
 
-Rules 10 and 12 don't cover a file that's refused for the sake of rule 13.
+The only exceptions to rules 10 and 12 are the two refusals that keep rules 13 and 14: of a comment
+with text after an odd break, and of a name that can't be shown.
 
 ## Other rules
 - A route may pass a control again, for no points, and may run past the start or the finish. The
@@ -45,4 +48,8 @@ Rules 10 and 12 don't cover a file that's refused for the sake of rule 13.
   the file's pace if `--pace` brings it down, or at any pace if a `leg` line replaces it. The
   limit is on running time, so a leg in the report may be longer with its punch.
 - `--table` writes each name just as the file has it, so that it reads back as the same place. That
-  includes control characters and direction marks, which the report replaces or leaves out.
+  includes the direction marks U+061C, U+200E and U+200F, which the report leaves out.
+- A name that can't be shown is refused on its `start`, `finish` or `control` line. On any other
+  line, it's refused as a place that the course doesn't have.
+- A message that quotes the file writes a control character or a direction mark as its bytes, as in
+  `\x1b`.

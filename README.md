@@ -47,6 +47,9 @@ pipe ends the command quietly, with 141.
 - Points are whole numbers. Points and seconds run from 0 to 999,999,999.
 - A name is one word, and its case matters. The start and the finish may be the same place, but
   neither can be a control.
+- A name can't hold a character that could disturb a terminal: U+0000 to U+001F, U+007F to U+009F,
+  U+2028 to U+202E, or U+2066 to U+2069. Of those, a tab, a carriage return and a form feed separate
+  words, as a space does. Accents, joiners and the direction marks U+061C, U+200E and U+200F are fine.
 - Lines and columns may be in any order, and `#` begins a comment. The file is UTF-8.
 - A line ends at a line feed, with or without a carriage return before it. Some editors also start a
   new line at an *odd break*: any other carriage return, a vertical tab, a form feed, U+0085, U+2028
@@ -162,6 +165,8 @@ These are proved for every map or table, at every pace (src/terrain.stet and src
 These are proved for every file (src/course_file.stet and src/map_lines.stet):
 
 - Reading its text ends, with a course or a refusal, and never panics.
+- If it's accepted, no place's name holds a character that could disturb a terminal. The list of
+  those characters is only tested.
 - If it's accepted, the course has the limit, penalty, start, finish, controls, pace and punch that
   its lines give, and no two places share a name. Each value goes to the control on its line, and
   each time in a table to the leg from its row's place to its column's.
@@ -185,6 +190,10 @@ prints the result. So these are only tested:
   with `--pace`, and half of each with a punch. Its route is replayed against the course, and every
   word of the report has to match, with its marks. The result also has to be that of a plain search
   of all routes. The columns' alignment, the messages and the exit codes are tested on fixed cases.
+- **That nothing printed can disturb a terminal,** whether it's a report, a table or a message. The
+  command is run on random files with an odd character in each word in turn. Each character up to
+  U+20FF is also tried in a name, and only those listed above may be refused as ones that can't be
+  shown.
 - **That `punch 0:00` changes nothing in the report,** on random tables and maps.
 - **That what `--table` prints has the same answer,** at the pace that it was printed for. Random
   tables and maps of up to eighteen controls have to read back as the same course, and smaller ones

@@ -1,7 +1,7 @@
 // Reads a course file, whose layout README.md describes.
 part map_lines
 
-import ./course { Points, Seconds, max_controls, max_number }
+import ./course { Points, Seconds, can_be_shown, max_controls, max_number }
 import ./plan { Leg, Plan }
 import ./terrain { Climb, Coordinate, Position, max_climb, max_coordinate }
 import ./times { Pace }
@@ -113,8 +113,10 @@ fn read_plan(lines: [Line]) -> Plan {
   limit = limit_line.time(limit_line.only_word())
   penalty_line = only_line(lines, :penalty)
   penalty_per_minute = penalty_line.points(penalty_line.only_word())
-  start = only_line(lines, :start).only_word()
-  finish = only_line(lines, :finish).only_word()
+  start_line = only_line(lines, :start)
+  start = start_line.name(start_line.only_word())
+  finish_line = only_line(lines, :finish)
+  finish = finish_line.name(finish_line.only_word())
   controls = read_controls(lines, start, finish)
 
   var names = controls.map(control => control.name)
@@ -220,6 +222,10 @@ fn read_controls(lines: [Line], start: Str, finish: Str) -> List<Control> {
   }
 
   claim if succeeds {
+    every control in result { can_be_shown(control.name) }
+  }
+
+  claim if succeeds {
     every line in lines {
       if line.kind == :control {
         any control in result { lists(line, control.name, control.value) }
@@ -239,7 +245,7 @@ fn read_controls(lines: [Line], start: Str, finish: Str) -> List<Control> {
       fail line.mistake("a course can have at most {max_controls} controls")
     }
 
-    controls.push(Control { name, value: line.points(value) })
+    controls.push(Control { name: line.name(name), value: line.points(value) })
   }
 
   controls
@@ -366,6 +372,14 @@ fn Kind.missing(self) -> Mistake {
 
 fn Line.only_word(self) -> Text {
   [word] = @words else fail @wrong_layout()
+  word
+}
+
+fn Line.name(self, word: Text) -> Text {
+  if not can_be_shown(word) {
+    fail @mistake("the name '{word}' holds a character that can't be shown")
+  }
+
   word
 }
 

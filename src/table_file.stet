@@ -36,7 +36,7 @@ fn leg_rows(course: Course) -> List<List<Text>> {
 }
 
 // The first column is aligned left, and the others right. unicode.format_table won't do here, as it
-// replaces or drops some characters, and a name has to read back just as it is.
+// drops direction marks, and a name has to read back just as it is.
 fn align(rows: [List<Text>]) -> Text {
   var widths = List.filled(rows[0].size, 0)
   for row in rows {

@@ -29,7 +29,7 @@ test "a loop has one row and one column for its start, and a wide name is lined 
 }
 
 test "names that differ only in what can't be seen read back as they were" {
-  unseen = each("\u{200e}", "\u{202e}", "\u{1}", "\u{b}", "\u{1b}", "\u{85}", "\u{a0}", "\u{feff}")
+  unseen = each("\u{61c}", "\u{200c}", "\u{200d}", "\u{200e}", "\u{200f}", "\u{a0}", "\u{feff}")
   course = course_file.parse("""
     limit 9:00
     penalty 1
