@@ -12,8 +12,8 @@ None.
 5. Finishing on time is free, and every started minute past the limit is charged in full.
 6. A course file with a mistake in it is refused. Nothing in it is guessed or skipped.
 7. A course of eighteen controls is solved while I wait.
-8. Solving what `--table` prints gives the same route, times and score as solving the file that it
-   came from, with the same `--pace`.
+8. At the pace that it was printed for, what `--table` prints gives the same route, times and score
+   as the file that it came from. At any other pace, it may not.
 9. A slower pace never makes any leg quicker.
 10. A valid file from before there were maps and paces keeps its answer.
 11. The route's time is its running time, plus one punch for each control on it that's worth more
@@ -39,6 +39,8 @@ with text after an odd break, and of a name that can't be shown.
 - The best net score may be negative, when even the quickest way to the finish is late.
 - If the start is the finish and no route nets more than 0, the best route is to stay there.
 - A control that's worth 0 is allowed, and may serve as a waypoint.
+- `limit 1:00` is one minute, with no warning.
+- If `--pace` is given twice, the last counts.
 - Only the first mistake that's found in a file is reported.
 - The count of started minutes has commas, as in `1,988 started minutes`. Points have none.
 - If a file has both a map and a table, the mistake is put on its first `to` or `from` line. The

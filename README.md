@@ -57,6 +57,8 @@ pipe ends the command quietly, with 141.
   follow it on its line. Anything else in a comment is ignored.
 - A file needn't end with a line break. So one that's cut off inside its last number can go
   unnoticed: `control Summit 50` would be read as `control Summit 5`.
+- A file that's cut between lines can still be valid, and lost `leg` or `punch` lines go unnoticed.
+  The first 21 lines of examples/map.course net 77, where the whole file nets 74.
 
 If a detour is quicker than a direct leg, the route takes it. A control that it passes again is
 marked `already scored`, and the start or the finish on the way is marked `run past`.
@@ -86,6 +88,11 @@ metre, and adds `climb` times the metres by which the leg ends higher than it st
 nothing. The sum is run at the pace, and rounded up to a whole second. The report marks an estimate, as
 in `~3:30`. To see one, try examples/map.course.
 
+A `leg` line times one leg, and marks no obstacle. So if a river makes a leg slow, also time it from
+the places nearby, such as a finish beside the start. Otherwise the route can go round by their
+estimates. With only `leg Start Bridge 9:00` added to examples/map.course, it runs past the finish,
+112 metres away, and reaches Bridge in 4:23. Add `leg Finish Bridge 9:00` too.
+
 ## The time spent punching
 
     punch 0:15
@@ -114,8 +121,8 @@ A course is refused if any leg's running time is more than 999,999,999 seconds a
 
 `--table` prints the course as a file with a table, in place of the report, so that you can check or
 edit every leg. It works on either kind of file, and with `--pace`. Solving what it prints gives the
-same route, times and score. Its legs are running time alone. If the file has a `punch` line, even
-of `0:00`, that's printed last before the empty line.
+same route, times and score, at the pace that it was printed for. Its legs are running time alone. If
+the file has a `punch` line, even of `0:00`, that's printed last before the empty line.
 
     $ tmp/main --table examples/map.course
     limit 25:00
@@ -133,6 +140,10 @@ of `0:00`, that's printed last before the empty line.
     from Summit   8:47    5:21       -   6:35    6:40
     from Marsh    5:55    4:44   11:29      -    6:39
     from Finish   0:48    3:27   12:51   5:48       -
+
+At any other pace, a printed table's legs are rounded up a second time, which can change the answer.
+At 8:20 this map nets 62, but the table above, printed at 7:00, nets 60. So for another runner, give
+`--pace` along with `--table`, or solve the map itself.
 
 ## What's proved, and what's tested
 
@@ -197,6 +208,5 @@ prints the result. So these are only tested:
 - **That `punch 0:00` changes nothing in the report,** on random tables and maps.
 - **That what `--table` prints has the same answer,** at the pace that it was printed for. Random
   tables and maps of up to eighteen controls have to read back as the same course, and smaller ones
-  have to get the same report. At another pace, its legs are rounded up a second time, so its answer
-  may differ from the original file's.
+  have to get the same report.
 - **Speed,** on fixed tables and maps of eighteen controls, with and without punches.

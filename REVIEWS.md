@@ -1,5 +1,7 @@
 # Reviews
 
+The owner has since settled questions 1 to 7 below. README.md and NOTES.md have the answers.
+
 ## 2027-01-06, at 38c962e
 
 **No bug found.**

@@ -725,6 +725,65 @@ test "whatever word has an odd character, nothing that's printed can disturb a t
   })
 }
 
+test "a slow timed leg is no obstacle, until it's timed from nearby too" with scenarios {
+  river = summit_map + "\nleg Start Bridge 9:00"
+  expect_report(river, """
+    Place      Leg  Arrival  Points
+    Start              0:00
+    Finish   ~0:56     0:56          run past
+    Bridge   ~3:27     4:23      10
+    Marsh    ~4:23     8:46      20
+    Summit  ~11:29    20:15      50
+    Finish    6:40    26:55
+
+    Time       26:55  limit 25:00
+    Points        80
+    Penalty        6  1:55 late: 2 started minutes at 3
+    Net score     74
+    """)
+
+  // Now the route only goes by the finish to beat the timed leg to Marsh.
+  expect_report(river + "\nleg Finish Bridge 9:00", """
+    Place      Leg  Arrival  Points
+    Start              0:00
+    Finish   ~0:56     0:56          run past
+    Marsh    ~5:48     6:44      20
+    Summit  ~11:29    18:13      50
+    Bridge   ~5:21    23:34      10
+    Finish   ~3:57    27:31
+
+    Time       27:31  limit 25:00
+    Points        80
+    Penalty        9  2:31 late: 3 started minutes at 3
+    Net score     71
+    """)
+}
+
+test "a map that has lost its leg lines is solved by estimates alone" with scenarios {
+  with_tool(() => {
+    expect run_command("-", input: summit_map.cut_text("leg ").0).stdout
+      .ends_with("Net score     77\n")
+  })
+}
+
+test "a table keeps its map's answer only at the pace that it was printed for" with scenarios {
+  with_tool(() => {
+    for (printing, net) in [("--table --pace 8:20 -", 62), ("--table -", 60)] {
+      printed = run_command(printing, input: summit_map).stdout
+      expect run_command("--pace 8:20 -", input: printed).stdout.ends_with("Net score     {net}\n")
+    }
+
+    expect run_command("--pace 8:20 -", input: summit_map).stdout.ends_with("Net score     62\n")
+  })
+}
+
+test "if --pace is given twice, the last counts" with scenarios {
+  with_tool(() => {
+    run = run_command("--pace 5:00 --pace 8:20 -", input: summit_map)
+    expect run.exit_code == 0 and run == run_command("--pace 8:20 -", input: summit_map)
+  })
+}
+
 test "a reader that goes away ends the tool with 141" with scenarios {
   with_tool(() => {
     process = start_command("spur")
