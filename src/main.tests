@@ -128,6 +128,31 @@ test "a route that passes the finish, and ends below zero" with scenarios {
     """)
 }
 
+test "the count of started minutes has commas, and points have none" with scenarios {
+  course = """
+    limit 1:00:00
+    penalty 2
+    start Start
+    finish Finish
+    control Tarn 40
+    to Tarn Start Finish
+    from Tarn - 9:00:00 9:10:01
+    from Start 9:00:00 - 18:00:00
+    from Finish 9:00:00 18:00:00 -
+    """
+  expect_report(course, """
+    Place       Leg   Arrival  Points
+    Start                0:00
+    Tarn    9:00:00   9:00:00      40
+    Finish  9:10:01  18:10:01
+
+    Time       18:10:01  limit 1:00:00
+    Points           40
+    Penalty        2062  17:10:01 late: 1,031 started minutes at 2
+    Net score     -2022
+    """)
+}
+
 const summit_map = """
   limit 25:00
   penalty 3

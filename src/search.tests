@@ -57,6 +57,16 @@ test "a control that's worth 0 counts in a tie like any other" {
   expect best_route(course_of([6, 5, 0], legs, 600, 9)) == [2, 0, 3]
 }
 
+test "a loop that's as quick both ways round ends with the control that's listed later" {
+  legs: List<List<Seconds>> = [
+    [0, 180, 255, 150],
+    [180, 0, 190, 260],
+    [255, 190, 0, 170],
+    [150, 260, 170, 0],
+  ]
+  expect best_route(course_of([10, 10, 10], legs, 720, 5)) == [0, 1, 2, 3]
+}
+
 test "a direct leg wins a tie with a detour past a control that's already scored" {
   // The only quick way to control 0 is past control 1. Both ways back take three minutes.
   course = course_of([5, 5], [[0, 60, 180], [240, 0, 120], [1200, 180, 0]], 600, 1)
