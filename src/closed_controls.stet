@@ -1,7 +1,7 @@
 // Finds the best route when some controls are closed, by searching a smaller course. That has only
 // the open places, and a control that's worth 0 is a plain place in it. Each control that's closed
 // or worth 0 halves the search.
-import ./course { Course, Seconds, max_best_seconds, max_controls, max_places }
+import ./course { Course, Leg, max_best_seconds, max_controls, max_places }
 import ./outcomes
 import ./race {
   are_places, finish_time, is_as_good, is_matched, is_route, net_score, points_of, punching_time,
@@ -99,18 +99,16 @@ fn cut_down(whole: Course, places: [Int], control_count: Int) -> Course {
   claim never panics
 
   Course {
+    ..whole,
     names: places.map(place => whole.names[place]),
     values: places[..control_count].map(control => whole.worth(control)),
     start: position(places, whole.start),
     finish: position(places, whole.finish),
-    limit: whole.limit,
-    penalty_per_minute: whole.penalty_per_minute,
-    punch: whole.punch,
     legs: legs_among(whole, places),
   }
 }
 
-fn legs_among(whole: Course, places: [Int]) -> List<List<Seconds>> {
+fn legs_among(whole: Course, places: [Int]) -> List<List<Leg>> {
   proved require every place in places { whole.is_place(place) }
   claim result.size == places.size and every row in result { row.size == places.size }
   claim never panics

@@ -57,7 +57,9 @@ pub fn total_punching(course: Course, set: ControlSet) -> Int {
   claim result == punching_of(course, set)
   claim 0 <= result <= max_controls * max_number
 
-  if course.punch == 0 { return 0 }  // This runs for every set, so it's worth skipping the loop.
+  // This runs for every set, so it's worth skipping the loop.
+  if not course.punch_takes_time() { return 0 }
+
   var total = 0
   for control in 0..course.values.size {
     if has(set, control) { total += course.punch_at(control) }

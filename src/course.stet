@@ -13,6 +13,9 @@ pub const max_best_seconds = (2 * max_controls + 1) * max_number
 pub type Seconds = Int where 0 <= it <= max_number
 pub type Points = Int where 0 <= it <= max_number
 
+// The seconds that a runner takes for a flat kilometre.
+pub type Pace = Int where 1 <= it <= max_number
+
 // A name is printed as it is, and may come from someone else's file. So it can't hold a control
 // character, a line break, or a code that turns the text after it around. Char.is_unsafe_to_print
 // won't do here, as it also takes in the direction marks, which a name may hold.
@@ -22,17 +25,24 @@ pub fn can_be_shown(name: Str) -> Bool {
   })
 }
 
+// `seconds` is running time alone.
+pub data Leg { seconds: Seconds, is_estimate: Bool = false }
+
+// A plain `Course` has its legs timed at the pace in use, and is all that's needed to solve it and
+// to print it. A Plan is the same record, with its legs as the file gives them.
+//
 // Places are numbered from 0. The controls come first, and then the start and the finish, which may
 // be one place.
-pub data Course {
+pub data Course<L = Leg> {
   names: List<Text>,     // of every place
   values: List<Points>,  // of the controls alone
   start: Int,
   finish: Int,
   limit: Seconds,
   penalty_per_minute: Points,
-  punch: Seconds,             // the stop at each control that scores
-  legs: List<List<Seconds>>,  // legs[a][b] is the running time from a to b
+  pace: Pace?,          // the pace that the legs' times are for
+  punch: Seconds?,      // the stop at each control that scores, if the file gives one
+  legs: List<List<L>>,  // legs[a][b] leads from a to b
 }
   where values.size <= max_controls,
     names.size <= max_places,
@@ -50,7 +60,9 @@ pub fn Course.worth(self, place: Int) -> Points {
   if @is_control(place) { @values[place] } else { 0 }
 }
 
+pub fn Course.punch_takes_time(self) -> Bool { (@punch else 0) > 0 }
+
 // How long a runner stops at the place, on first reaching it.
 pub fn Course.punch_at(self, place: Int) -> Seconds {
-  if @worth(place) > 0 { @punch } else { 0 }
+  if @worth(place) > 0 and @punch is some(seconds) { seconds } else { 0 }
 }

@@ -1,10 +1,10 @@
 // Reads a course file, whose layout README.md describes.
 part map_lines
 
-import ./course { Points, Seconds, can_be_shown, max_controls, max_number }
-import ./plan { Leg, Plan }
+import ./course { Course, Pace, Points, Seconds, can_be_shown, max_controls, max_number }
+import ./plan { PlannedLeg, Plan }
 import ./terrain { Climb, Coordinate, Position, max_climb, max_coordinate }
-import ./times { Pace }
+import ./times
 
 // A mistake that's something left out has no line.
 pub data Mistake { line_number: Int?, message: Text }
@@ -62,12 +62,12 @@ spec fn lists(line: Line, name: Text, value: Int) -> Bool {
   line.words.size == 2 and line.words[0] == name and line.words[1].parse_digits(10) == value
 }
 
-spec fn has_row(names: [Text], legs: [List<Leg>], heading: Line, line: Line) -> Bool {
+spec fn has_row(names: [Text], legs: [List<PlannedLeg>], heading: Line, line: Line) -> Bool {
   any origin, row in legs { is_row(names, heading, line, origin, row) }
 }
 
 // The line is the origin's, and the time to each place is the one below that place's name.
-spec fn is_row(names: [Text], heading: Line, line: Line, origin: Int, row: [Leg]) -> Bool {
+spec fn is_row(names: [Text], heading: Line, line: Line, origin: Int, row: [PlannedLeg]) -> Bool {
   0 <= origin < names.size
     and row.size == names.size
     and line.words.size == 1 + heading.words.size
@@ -79,7 +79,7 @@ spec fn is_row(names: [Text], heading: Line, line: Line, origin: Int, row: [Leg]
     }
 }
 
-spec fn is_cell(word: Text, is_to_itself: Bool, leg: Leg) -> Bool {
+spec fn is_cell(word: Text, is_to_itself: Bool, leg: PlannedLeg) -> Bool {
   :given(seconds) = leg else return false
   if is_to_itself {
     seconds == 0 and (word == "-" or times.parse(word) == 0)
@@ -88,7 +88,7 @@ spec fn is_cell(word: Text, is_to_itself: Bool, leg: Leg) -> Bool {
   }
 }
 
-spec fn are_given(row: [Leg]) -> Bool {
+spec fn are_given(row: [PlannedLeg]) -> Bool {
   every leg in row { leg is :given(_) }
 }
 
@@ -133,7 +133,7 @@ fn read_plan(lines: [Line]) -> Plan {
     read_legs(lines, names)
   }
 
-  Plan {
+  Course {
     names,
     values: controls.map(control => control.value),
     start: controls.size,
@@ -252,7 +252,7 @@ fn read_controls(lines: [Line], start: Str, finish: Str) -> List<Control> {
 }
 
 // The table's rows and columns may be in any order. The result's are in the order of `names`.
-fn read_legs(lines: [Line], names: [Text]) -> List<List<Leg>> {
+fn read_legs(lines: [Line], names: [Text]) -> List<List<PlannedLeg>> {
   proved require are_distinct(names)
   claim if succeeds {
     result.size == names.size and every row in result { row.size == names.size }
@@ -274,7 +274,7 @@ fn read_legs(lines: [Line], names: [Text]) -> List<List<Leg>> {
 
   heading = only_line(lines, :heading)
   columns = read_columns(heading, names)
-  var rows = Map<Int, List<Leg>>()
+  var rows = Map<Int, List<PlannedLeg>>()
   for at, line in lines {
     invariant every place, row in rows { 0 <= place < names.size and row.size == names.size }
     invariant every _, row in rows { are_given(row) }
@@ -291,7 +291,7 @@ fn read_legs(lines: [Line], names: [Text]) -> List<List<Leg>> {
     rows[origin] = read_row(line, origin, columns)
   }
 
-  var legs = List<List<Leg>>()
+  var legs = List<List<PlannedLeg>>()
   for origin, name in names {
     row = rows.get(origin)
       else fail Mistake { line_number: none, message: "there's no 'from' line for '{name}'" }
@@ -334,7 +334,7 @@ fn read_columns(heading: Line, names: [Text]) -> List<Int> {
   columns
 }
 
-fn read_row(line: Line, origin: Int, columns: [Int]) -> List<Leg> {
+fn read_row(line: Line, origin: Int, columns: [Int]) -> List<PlannedLeg> {
   proved require line.words.size > 0, every column in columns { 0 <= column < columns.size }
   claim if succeeds {
     result.size == columns.size and line.words.size == 1 + columns.size and are_given(result)
@@ -351,7 +351,7 @@ fn read_row(line: Line, origin: Int, columns: [Int]) -> List<Leg> {
     fail line.mistake("expected {columns.size.with_noun("time", "times")}, but found {cells.size}")
   }
 
-  var row = List<Leg>()
+  var row = List<PlannedLeg>()
   for destination, column in columns {
     cell = cells[column]
     if destination != origin {

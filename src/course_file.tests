@@ -1,6 +1,6 @@
 import random
-import ./course { Course }
 import ./plain_reader { odd_breaks }
+import ./samples
 import ./sheets { Form, Scale, Sheet, file_of, pick }
 
 const hill = """
@@ -23,8 +23,9 @@ fn hill_course() -> Course {
     finish: 2,
     limit: 600,
     penalty_per_minute: 3,
-    punch: 0,
-    legs: [[0, 120, 150], [360, 0, 60], [390, 70, 0]],
+    pace: none,
+    punch: none,
+    legs: samples.given_legs([[0, 120, 150], [360, 0, 60], [390, 70, 0]]),
   }
 }
 
@@ -48,10 +49,10 @@ fn sheet_of(plan: Plan, runner_pace: Pace? = none) -> Sheet {
   course = plan.course_at(runner_pace)
   var legs = Map<(Text, Text), Int>(), estimates = Set<(Text, Text)>()
   for origin, row in course.legs {
-    for place, seconds in row {
+    for place, leg in row {
       ends = (course.names[origin], course.names[place])
-      legs[ends] = seconds
-      if place != origin and plan.legs[origin][place] is :estimated(_) { estimates.add(ends) }
+      legs[ends] = leg.seconds
+      if place != origin and leg.is_estimate { estimates.add(ends) }
     }
   }
 
@@ -61,8 +62,8 @@ fn sheet_of(plan: Plan, runner_pace: Pace? = none) -> Sheet {
     start: course.names[course.start],
     finish: course.names[course.finish],
     controls: List.filled_by(course.values.size, at => (course.names[at], Int(course.values[at]))),
-    pace: if (runner_pace else plan.pace) is some(pace) { Int(pace) } else { none },
-    punch: if plan.punch is none { none } else { Int(course.punch) },
+    pace: if course.pace is some(pace) { Int(pace) } else { none },
+    punch: if course.punch is some(punch) { Int(punch) } else { none },
     legs,
     estimates,
   }

@@ -4,12 +4,13 @@
 import cli
 import io
 import system
+import ./course { Pace }
 import ./course_file
 import ./report
 import ./scoring
 import ./search
 import ./table_file
-import ./times { Pace }
+import ./times
 
 // Finds the highest-scoring route around an orienteering score course.
 data Options {
@@ -50,15 +51,14 @@ fn main() -> u8 {
     return complain(:bad_course, "{place}{mistake.message}")
   }
 
-  runner_pace = options.pace?.seconds
-  course = plan.course_at(runner_pace) catch refusal {
+  course = plan.course_at(options.pace?.seconds) catch refusal {
     return complain(:bad_course, refusal.message())
   }
 
   output = if options.table {
-    table_file.format(course, runner_pace else plan.pace, has_punch: plan.punch is not none)
+    table_file.format(course)
   } else {
-    report.format(plan, course, scoring.score(course, search.best_route(course)))
+    report.format(course, scoring.score(course, search.best_route(course)))
   }
 
   io.with_stdout(add => add(output)) catch e {

@@ -14,7 +14,7 @@ spec fn position_on(line: Line) -> Position? {
   }
 }
 
-spec fn times_leg(line: Line, origin: Text, destination: Text, leg: Leg) -> Bool {
+spec fn times_leg(line: Line, origin: Text, destination: Text, leg: PlannedLeg) -> Bool {
   :given(seconds) = leg else return false
   line.words.size == 3
     and line.words[0] == origin
@@ -22,7 +22,7 @@ spec fn times_leg(line: Line, origin: Text, destination: Text, leg: Leg) -> Bool
     and times.parse(line.words[2]) == seconds
 }
 
-spec fn has_leg(names: [Text], legs: [List<Leg>], line: Line) -> Bool {
+spec fn has_leg(names: [Text], legs: [List<PlannedLeg>], line: Line) -> Bool {
   any origin, row in legs {
     any destination, leg in row {
       origin < names.size
@@ -32,7 +32,7 @@ spec fn has_leg(names: [Text], legs: [List<Leg>], line: Line) -> Bool {
   }
 }
 
-spec fn is_mapped(names: [Text], legs: [List<Leg>], lines: [Line], climb: Int) -> Bool {
+spec fn is_mapped(names: [Text], legs: [List<PlannedLeg>], lines: [Line], climb: Int) -> Bool {
   (every name in names {
     any line in lines { places(line, name) }
   })
@@ -51,7 +51,7 @@ spec fn is_mapped_leg(
   climb: Int,
   origin: Text,
   destination: Text,
-  leg: Leg,
+  leg: PlannedLeg,
 ) -> Bool {
   match leg {
     :given(_) => any line in lines {
@@ -79,7 +79,7 @@ fn refuse_table(lines: [Line], first: Line) {
 }
 
 // Estimates every leg, and then replaces those that were timed.
-fn read_map(lines: [Line], names: [Text]) -> List<List<Leg>> {
+fn read_map(lines: [Line], names: [Text]) -> List<List<PlannedLeg>> {
   proved require are_distinct(names)
   claim if succeeds {
     result.size == names.size and every row in result { row.size == names.size }
@@ -113,7 +113,9 @@ fn read_map(lines: [Line], names: [Text]) -> List<List<Leg>> {
   climb = climb_line.climb(climb_line.only_word())
   positions = read_positions(lines, names)
   var legs = positions.map(origin => {
-    positions.map(destination => Leg.estimated(terrain.flat_metres(origin, destination, climb)))
+    positions.map(
+      destination => PlannedLeg.estimated(terrain.flat_metres(origin, destination, climb))
+    )
   })
 
   for line in lines {

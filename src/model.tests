@@ -14,7 +14,7 @@ fn Runner.moved_to(self, place: Int) -> Runner {
 // The time for a leg, and for the punch at its end if a control scores there.
 fn time_to(course: Course, runner: Runner, place: Int) -> Int {
   scores = place < course.values.size and course.values[place] > 0 and not runner.punched[place]
-  Int(course.legs[runner.place][place]) + if scores { course.punch } else { 0 }
+  Int(course.legs[runner.place][place].seconds) + if scores { course.punch else 0 } else { 0 }
 }
 
 fn net_score(course: Course, runner: Runner, seconds: Int) -> Int {

@@ -1,34 +1,17 @@
 // A course as its file gives it, and the times that a runner of any pace takes on it.
-import ./course { Course, Points, Seconds, can_be_shown, max_controls, max_number, max_places }
+import ./course { Course, Leg, Pace, Seconds, max_number }
 import ./terrain { FlatMetres }
-import ./times { Pace }
+import ./times
 
-pub type Leg =
+pub type PlannedLeg =
   | given(Seconds)  // a time at the file's pace
   | estimated(FlatMetres)
 
-// The places are numbered as in a Course.
-pub data Plan {
-  names: List<Text>,
-  values: List<Points>,
-  start: Int,
-  finish: Int,
-  limit: Seconds,
-  penalty_per_minute: Points,
-  pace: Pace?,
-  punch: Seconds?,  // none if the file has no such line
-  legs: List<List<Leg>>,
-}
-  where values.size <= max_controls,
-    names.size <= max_places,
-    every name in names { can_be_shown(name) },
-    values.size <= start < names.size,
-    values.size <= finish < names.size,
-    legs.size == names.size,
-    every row in legs { row.size == names.size },
-    pace is not none or every row in legs {
-      every leg in row { leg is :given(_) }
-    }
+// An estimate has no time until the pace in use is known, and may be too long at the file's.
+pub type Plan = Course<PlannedLeg>
+  where it.pace is not none or every row in it.legs {
+    every leg in row { leg is :given(_) }
+  }
 
 pub type Refusal = no_pace | too_long(origin: Text, destination: Text)
 
@@ -41,7 +24,7 @@ pub fn Refusal.message(self) -> Text {
 }
 
 // Whether the leg's exact time, before any rounding, is at most `seconds`.
-spec fn fits_in(plan: Plan, leg: Leg, runner_pace: Pace?, seconds: Int) -> Bool {
+spec fn fits_in(plan: Plan, leg: PlannedLeg, runner_pace: Pace?, seconds: Int) -> Bool {
   match leg {
     :given(time) => if runner_pace is some(pace) and plan.pace is some(file_pace) {
       time * pace <= seconds * file_pace
@@ -53,14 +36,14 @@ spec fn fits_in(plan: Plan, leg: Leg, runner_pace: Pace?, seconds: Int) -> Bool 
   }
 }
 
-spec fn rounds_up_to(plan: Plan, leg: Leg, runner_pace: Pace?, seconds: Int) -> Bool {
+spec fn rounds_up_to(plan: Plan, leg: PlannedLeg, runner_pace: Pace?, seconds: Int) -> Bool {
   fits_in(plan, leg, runner_pace, seconds) and not fits_in(plan, leg, runner_pace, seconds - 1)
 }
 
 pub spec fn has_times_at(plan: Plan, runner_pace: Pace?, course: Course) -> Bool {
   course.legs.size == plan.legs.size and every origin, row in plan.legs {
     every destination, leg in row {
-      rounds_up_to(plan, leg, runner_pace, course.legs[origin][destination])
+      rounds_up_to(plan, leg, runner_pace, course.legs[origin][destination].seconds)
     }
   }
 }
@@ -80,20 +63,22 @@ pub fn Plan.course_at(self, runner_pace: Pace?) -> Course {
       and result.finish == @finish
       and result.limit == @limit
       and result.penalty_per_minute == @penalty_per_minute
-      and result.punch == (@punch else 0)
+      and result.pace == (runner_pace else @pace)
+      and result.punch == @punch
   }
 
   claim if succeeds { has_times_at(self, runner_pace, result) }
 
   if runner_pace is not none and @pace is none { fail Refusal.no_pace }
 
-  var legs = List<List<Seconds>>()
+  pace = runner_pace else @pace
+  var legs = List<List<Leg>>()
   for origin, planned in @legs {
-    var row = List<Seconds>()
+    var row = List<Leg>()
     for destination, leg in planned {
-      seconds = Seconds.of(@seconds_for(leg, runner_pace))
+      seconds = Seconds.of(@seconds_for(leg, pace))
         else fail Refusal.too_long(@names[origin], @names[destination])
-      row.push(seconds)
+      row.push(Leg { seconds, is_estimate: leg is :estimated(_) })
     }
 
     legs.push(row)
@@ -106,18 +91,18 @@ pub fn Plan.course_at(self, runner_pace: Pace?) -> Course {
     finish: @finish,
     limit: @limit,
     penalty_per_minute: @penalty_per_minute,
-    punch: @punch else 0,
+    pace,
+    punch: @punch,
     legs,
   }
 }
 
-fn Plan.seconds_for(self, leg: Leg, runner_pace: Pace?) -> Int {
-  file_pace = @pace else {
+fn Plan.seconds_for(self, leg: PlannedLeg, pace_in_use: Pace?) -> Int {
+  (some(file_pace), some(pace)) = (@pace, pace_in_use) else {
     :given(seconds) = leg else panic("only a plan with a pace has estimates")
     return seconds
   }
 
-  pace = runner_pace else file_pace
   match leg {
     :given(seconds) => (seconds * pace).ceil_div(file_pace)
 
@@ -139,6 +124,6 @@ pub proof fn slower_is_never_quicker(
     and (slower_pace else plan.pace) is some(slow)
     and quick <= slow
   claim every origin, row in course.legs {
-    every destination, seconds in row { seconds <= slower.legs[origin][destination] }
+    every destination, leg in row { leg.seconds <= slower.legs[origin][destination].seconds }
   }
 }

@@ -22,7 +22,7 @@ pub spec fn leg_time(course: Course, origin: Int, destination: Int) -> Int {
   claim result >= 0
 
   if 0 <= origin < course.names.size and 0 <= destination < course.names.size {
-    course.legs[origin][destination]
+    course.legs[origin][destination].seconds
   } else {
     0
   }
@@ -36,10 +36,12 @@ pub spec fn running_time(course: Course, origin: Int, stops: [Int]) -> Int {
   running_time(course, origin, earlier) + leg_time(course, end_of(origin, earlier), last)
 }
 
+pub spec fn one_punch(course: Course) -> Int { course.punch else 0 }
+
 // One punch for each control on the route that's worth more than 0, however often it's passed.
 pub spec fn punching_time(course: Course, stops: [Int]) -> Int {
   range_list(0, course.values.size).sum(control => {
-    if stops.has(control) and course.values[control] > 0 { course.punch } else { 0 }
+    if stops.has(control) and course.values[control] > 0 { one_punch(course) } else { 0 }
   })
 }
 
@@ -141,11 +143,15 @@ pub proof fn one_more_punch(course: Course, stops: [Int], place: Int) {
       range_list(0, course.values.size),
       place,
       control => if (stops + [place]).has(control) and course.values[control] > 0 {
-        course.punch
+        one_punch(course)
       } else {
         0
       },
-      control => if stops.has(control) and course.values[control] > 0 { course.punch } else { 0 },
+      control => if stops.has(control) and course.values[control] > 0 {
+        one_punch(course)
+      } else {
+        0
+      },
     )
   }
 }

@@ -1,23 +1,21 @@
 // Lays out a scorecard for the course planner.
 import unicode
 import ./course { Course }
-import ./plan { Plan }
 import ./scoring { Scorecard }
 import ./times
 
-// `course` is the plan's, at the pace in use.
-pub fn format(plan: Plan, course: Course, card: Scorecard) -> Text {
-  "{route_table(plan, course, card)}\n{totals(course, card)}"
+pub fn format(course: Course, card: Scorecard) -> Text {
+  "{route_table(course, card)}\n{totals(course, card)}"
 }
 
-fn route_table(plan: Plan, course: Course, card: Scorecard) -> Text {
+fn route_table(course: Course, card: Scorecard) -> Text {
   var rows: List<List<Text>> = [
     ["Place", "Leg", "Arrival", "Points"],
     [course.names[course.start], "", times.format(0)],
   ]
   var here = course.start, departure = 0
   for at, arrival in card.arrivals {
-    mark = if plan.legs[here][arrival.place] is :estimated(_) { "~" } else { "" }
+    mark = if course.legs[here][arrival.place].is_estimate { "~" } else { "" }
     var row: List<Text> = [
       course.names[arrival.place],
       "{mark}{times.format(arrival.seconds - departure)}",

@@ -1,5 +1,5 @@
 // Courses for the tests of several modules.
-import ./course { Course, Points, Seconds }
+import ./course { Course, Leg, Points, Seconds }
 
 // The start follows the controls, and the finish is the last place, which may be the start.
 pub fn course_of(
@@ -7,7 +7,7 @@ pub fn course_of(
   legs: List<List<Seconds>>,
   limit: Seconds,
   penalty_per_minute: Points,
-  punch: Seconds = 0,
+  punch: Seconds? = none,
 ) -> Course {
   Course {
     names: List.filled_by(legs.size, place => "p{place}"),
@@ -16,7 +16,16 @@ pub fn course_of(
     finish: legs.size - 1,
     limit,
     penalty_per_minute,
+    pace: none,
     punch,
-    legs,
+    legs: given_legs(legs),
   }
+}
+
+pub fn given_legs(legs: [List<Seconds>]) -> List<List<Leg>> {
+  legs.map(row => row.map(seconds => Leg { seconds }))
+}
+
+pub fn leg_times(course: Course) -> List<List<Seconds>> {
+  course.legs.map(row => row.map(leg => leg.seconds))
 }

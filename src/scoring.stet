@@ -62,7 +62,7 @@ pub fn score(course: Course, stops: [Int]) -> Scorecard {
 
   // A runner only ever stands still where they gain points, and never gains any without doing so.
   claim result.seconds - running_time(course, course.start, stops)
-    == result.arrivals.sum(arrival => if arrival.points > 0 { course.punch } else { 0 })
+    == result.arrivals.sum(arrival => if arrival.points > 0 { race.one_punch(course) } else { 0 })
 
   var arrivals = List<Arrival>(), here = course.start, seconds = 0, points = 0
   for at, place in stops {
@@ -76,7 +76,7 @@ pub fn score(course: Course, stops: [Int]) -> Scorecard {
     proof race.fewer_punches(course, stops, stops[..at + 1])
     is_new_control = course.is_control(place) and not stops[..at].has(place)
     earned = if is_new_control { course.values[place] } else { 0 }
-    seconds += course.legs[here][place]
+    seconds += course.legs[here][place].seconds
     if is_new_control { seconds += course.punch_at(place) }
     points += earned
     arrivals.push(Arrival { place, seconds, points: earned })

@@ -1,19 +1,16 @@
-// Writes a course as a file with a table, which course_file reads back as the same course.
+// Writes a course as a file with a table, which course_file reads back with the same times.
 import unicode
 import ./course { Course }
-import ./times { Pace }
+import ./times
 
-// `has_punch` is whether the file had a 'punch' line, which is kept even if it's 0:00.
-pub fn format(course: Course, pace: Pace?, has_punch: Bool) -> Text {
-  "{settings(course, pace, has_punch)}\n{align(leg_rows(course))}"
-}
+pub fn format(course: Course) -> Text { "{settings(course)}\n{align(leg_rows(course))}" }
 
-fn settings(course: Course, pace: Pace?, has_punch: Bool) -> Text {
+fn settings(course: Course) -> Text {
   var text = "limit {times.format(course.limit)}\npenalty {course.penalty_per_minute}\n"
   text.add("start {course.names[course.start]}\nfinish {course.names[course.finish]}\n")
   for control, value in course.values { text.add("control {course.names[control]} {value}\n") }
-  if pace is some(seconds) { text.add("pace {times.format(seconds)}\n") }
-  if has_punch { text.add("punch {times.format(course.punch)}\n") }
+  if course.pace is some(seconds) { text.add("pace {times.format(seconds)}\n") }
+  if course.punch is some(seconds) { text.add("punch {times.format(seconds)}\n") }
   text
 }
 
@@ -26,7 +23,7 @@ fn leg_rows(course: Course) -> List<List<Text>> {
   for origin in places {
     var row: List<Text> = ["from {course.names[origin]}"]
     for place in places {
-      row.push(if place == origin { "-" } else { times.format(course.legs[origin][place]) })
+      row.push(if place == origin { "-" } else { times.format(course.legs[origin][place].seconds) })
     }
 
     rows.push(row)

@@ -1,6 +1,13 @@
 import random
+import ./course { Pace }
 import ./course_file
+import ./samples { given_legs, leg_times }
 import ./sheets { Form, Scale }
+
+// A table has no marks, so an estimate reads back as a given time.
+fn without_marks(course: Course) -> Course {
+  Course { ..course, legs: given_legs(leg_times(course)) }
+}
 
 test "a loop has one row and one column for its start, and a wide name is lined up" {
   course = course_file.parse("""
@@ -14,7 +21,7 @@ test "a loop has one row and one column for its start, and a wide name is lined 
     from 山小屋 0:00 -
     """)
     .course_at(none)
-  expect format(course, none, has_punch: false) == """
+  expect format(course) == """
     limit 1:30:00
     penalty 0
     start 山小屋
@@ -43,7 +50,7 @@ test "names that differ only in what can't be seen read back as they were" {
     at {unseen} 300 0 0
     """)
     .course_at(none)
-  expect course_file.parse(format(course, 420, has_punch: false)).course_at(none) == course
+  expect course_file.parse(format(course)).course_at(none) == without_marks(course)
 }
 
 // The search is given nothing but the course, so it then finds the same route.
@@ -66,8 +73,9 @@ test "a drawn file's table reads back as the same course, with or without the pa
     }
 
     course = plan.course_at(pace)
-    written = course_file.parse(format(course, pace, has_punch: plan.punch is not none))
+    written = course_file.parse(format(course))
     expect written.punch == plan.punch
-    expect written.course_at(pace) == course and written.course_at(none) == course
+    expect written.course_at(pace) == without_marks(course)
+    expect written.course_at(none) == without_marks(course)
   }
 }

@@ -1,8 +1,5 @@
 // Reads and writes times as a stopwatch shows them.
-import ./course { Seconds, max_number }
-
-// The seconds that a runner takes for a flat kilometre.
-pub type Pace = Int where 1 <= it <= max_number
+import ./course { Pace, Seconds, max_number }
 
 // Reads M:SS, with any number of minutes, or H:MM:SS. A bare number could mean minutes or seconds,
 // so it's refused.

@@ -123,7 +123,7 @@ fn next_row(course: Course, ways: [List<Way>], rows: [Row], set: ControlSet) -> 
   proof least_is_reached(course, ways, rows, row)
 
   // If punching takes no time, the ways already pass any control that helps.
-  if course.punch > 0 { pass_again(course, ways, rows, set, edit row) }
+  if course.punch_takes_time() { pass_again(course, ways, rows, set, edit row) }
   row
 }
 

@@ -173,7 +173,7 @@ fn direct_way(course: Course, origin: Int, place: Int) -> Way {
   claim if place == origin { result.seconds == 0 }
 
   if place == origin { return Way { stops: [], seconds: 0 } }
-  Way { stops: [place], seconds: course.legs[origin][place] }
+  Way { stops: [place], seconds: course.legs[origin][place].seconds }
 }
 
 // Tries each leg as the last one of a way. Returns whether any way became quicker.
@@ -189,7 +189,7 @@ fn take_shortcuts(course: Course, punched: ControlSet, origin: Int, edit ways: L
 
     if not can_pass(course, punched, via) { continue }
     for place in 0..course.names.size {
-      seconds = ways[via].seconds + course.legs[via][place]
+      seconds = ways[via].seconds + course.legs[via][place].seconds
       if seconds < ways[place].seconds {
         ways[place] = Way { stops: ways[via].stops + [place], seconds }
         has_improved = true
