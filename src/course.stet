@@ -1,4 +1,5 @@
 // A score course: its places, what the controls are worth, and how long each leg takes.
+import ./characters { can_be_shown }
 
 pub const max_controls = 18
 pub const max_places = max_controls + 2
@@ -15,15 +16,6 @@ pub type Points = Int where 0 <= it <= max_number
 
 // The seconds that a runner takes for a flat kilometre.
 pub type Pace = Int where 1 <= it <= max_number
-
-// A name is printed as it is, and may come from someone else's file. So it can't hold a control
-// character, a line break, or a code that turns the text after it around. Char.is_unsafe_to_print
-// won't do here, as it also takes in the direction marks, which a name may hold.
-pub fn can_be_shown(name: Str) -> Bool {
-  name.chars.all(char => {
-    Int(char) is not 0x00..=0x1f | 0x7f..=0x9f | 0x2028..=0x202e | 0x2066..=0x2069
-  })
-}
 
 // `seconds` is running time alone.
 pub data Leg { seconds: Seconds, is_estimate: Bool = false }

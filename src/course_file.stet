@@ -1,7 +1,8 @@
 // Reads a course file, whose layout README.md describes.
 part map_lines
 
-import ./course { Course, Pace, Points, Seconds, can_be_shown, max_controls, max_number }
+import ./characters { can_be_shown, hides_text }
+import ./course { Course, Pace, Points, Seconds, max_controls, max_number }
 import ./plan { PlannedLeg, Plan }
 import ./terrain { Climb, Coordinate, Position, max_climb, max_coordinate }
 import ./times
@@ -169,20 +170,6 @@ fn split_lines(text: Str) -> List<Line> {
   }
 
   lines
-}
-
-// Whether text follows an odd break, so that some editors would show it outside the comment.
-fn hides_text(comment: Str) -> Bool {
-  var is_past_break = false
-  for char in comment.chars {
-    match char {
-      '\r' | '\u{b}' | '\u{c}' | '\u{85}' | '\u{2028}' | '\u{2029}' => is_past_break = true
-      ' ' | '\t' => {}
-      else => if is_past_break { return true }
-    }
-  }
-
-  false
 }
 
 fn only_line(lines: [Line], kind: Kind) -> Line {
