@@ -192,19 +192,3 @@ fn read_positions(lines: [Line], names: [Text]) -> List<Position> {
 
   positions
 }
-
-fn Line.climb(self, word: Str) -> Climb {
-  word.parse_digits_max(10, max_climb)
-    else fail @mistake("'{word}' isn't a whole number from 0 to {max_climb}")
-}
-
-fn Line.coordinate(self, word: Str) -> Coordinate {
-  parse_coordinate(word) else fail @mistake(
-    "'{word}' isn't a whole number of metres from -{max_coordinate} to {max_coordinate}"
-  )
-}
-
-// No number in the file may have a plus sign.
-fn parse_coordinate(word: Str) -> Coordinate? {
-  if word.starts_with("+") { none } else { Coordinate.of(try word.to_int()) }
-}
