@@ -97,16 +97,11 @@ fn read_plan(lines: [Line]) -> Plan {
 }
 
 fn read_pace(lines: [Line]) -> Pace? {
-  if not lines.any(line => line.kind == :pace) { return none }
-  line = only_line(lines, :pace)
-  word = line.only_word()
-  times.parse_pace(word) else fail line.mistake(
-    "'{word}' isn't a pace such as 7:00, from 0:01 to {times.format(max_number)}"
-  )
+  line = try optional_line(lines, :pace)
+  line.pace(line.only_word())
 }
 
 fn read_punch(lines: [Line]) -> Seconds? {
-  if not lines.any(line => line.kind == :punch) { return none }
-  line = only_line(lines, :punch)
+  line = try optional_line(lines, :punch)
   line.time(line.only_word())
 }

@@ -51,8 +51,13 @@ fn only_line(lines: [Line], kind: Kind) -> Line {
     }
   }
 
+  optional_line(lines, kind) else fail kind.missing()
+}
+
+// The file may leave out a line of this kind, but can't have two.
+fn optional_line(lines: [Line], kind: Kind) -> Line? {
   match lines.filter(line => line.kind == kind) {
-    [] => fail kind.missing()
+    [] => none
     [line] => line
     [_, second, ..] => fail second.mistake("this is a second '{kind.keyword}' line")
   }

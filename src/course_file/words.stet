@@ -24,6 +24,12 @@ fn Line.time(self, word: Str) -> Seconds {
   )
 }
 
+fn Line.pace(self, word: Str) -> Pace {
+  times.parse_pace(word) else fail @mistake(
+    "'{word}' isn't a pace such as 7:00, from 0:01 to {times.format(max_number)}"
+  )
+}
+
 fn Line.points(self, word: Str) -> Points {
   word.parse_digits_max(10, max_number)
     else fail @mistake("'{word}' isn't a whole number of points from 0 to {max_number}")
