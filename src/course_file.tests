@@ -1,42 +1,19 @@
 import random
 import ./plain_reader { odd_breaks }
-import ./samples
+import ./samples { hill_course, hill_map, hill_table }
 import ./sheets { Form, Scale, Sheet, file_of, pick }
 
-const hill = """
-  limit 10:00
-  penalty 3
-  start S
-  finish F
-  control top 30
-  to S top F
-  from S - 6:00 1:00
-  from top 2:00 - 2:30
-  from F 1:10 6:30 0:00
-  """
-
-fn hill_course() -> Course {
-  Course {
-    names: ["top", "S", "F"],
-    values: [30],
-    start: 1,
-    finish: 2,
-    limit: 600,
-    penalty_per_minute: 3,
-    pace: none,
-    punch: none,
-    legs: samples.given_legs([[0, 120, 150], [360, 0, 60], [390, 70, 0]]),
-  }
+test "a row holds the times from its place" {
+  expect parse(hill_table).course_at(none) == hill_course()
 }
 
-test "a row holds the times from its place" { expect parse(hill).course_at(none) == hill_course() }
-
 test "lines may be in any order" {
-  expect parse(hill.lines().reversed().join("\n")).course_at(none) == hill_course()
+  expect parse(hill_table.lines().reversed().join("\n")).course_at(none) == hill_course()
 }
 
 test "comments, blank lines, tabs, CR LF and a byte-order mark make no difference" {
-  text = "\u{feff}" + hill.replace(" ", " \t").replace("\n", each("\r\n\r\n", " # from S\n#\n"))
+  text =
+    "\u{feff}" + hill_table.replace(" ", " \t").replace("\n", each("\r\n\r\n", " # from S\n#\n"))
   expect parse(text).course_at(none) == hill_course()
 }
 
@@ -83,7 +60,7 @@ test "each time and value lands on its leg or control, however the file is shuff
 }
 
 // What's said about a file once some of its text is replaced.
-fn mistake_after(before: Str, after: Str, file: Str = hill) -> Text {
+fn mistake_after(before: Str, after: Str, file: Str = hill_table) -> Text {
   _ = parse(file.replace(before, after)) catch mistake {
     return if mistake.line_number is some(n) { "{n}: {mistake.message}" } else { mistake.message }
   }
@@ -114,7 +91,7 @@ test "mistakes in the pace are refused" {
 }
 
 test "a table or a map may have a punch line anywhere, with any time" {
-  file = each(hill, hill_map)
+  file = each(hill_table, hill_map)
   expect parse(file).punch is none
   expect parse("punch 0:00\n{file}").punch == 0
   expect parse("{file}\npunch 277777:46:39").punch == 999_999_999
@@ -157,21 +134,6 @@ test "mistakes in the table are refused" {
   expect mistake_after("2:00 -", "2:00 0:01")
     == "8: the time from 'top' to itself has to be - or 0:00"
 }
-
-const hill_map = """
-  limit 10:00
-  penalty 3
-  start S
-  finish F
-  control top 30
-  pace 7:00
-  climb 10
-  at S 0 0 -5
-  at top -300 400 25
-  at F 0 400 0
-  leg top F 9:00
-  leg S F 0:00
-  """
 
 test "a map's legs are estimated, except in the directions that were timed" {
   plan = parse(each(hill_map, hill_map.lines().reversed().join("\n")))
@@ -265,7 +227,7 @@ test "a file with a damaged byte is refused, or read just as it stands" (
   position: u16,
   new_byte: u8?,
 ) {
-  var bytes = copy each(hill, hill_map).bytes
+  var bytes = copy each(hill_table, hill_map).bytes
   index = Int(position) % bytes.size
   if new_byte is some(byte) { bytes[index] = byte } else { bytes.truncate(index) }
   file = bytes.utf8_lossy()
@@ -367,7 +329,7 @@ test "a drawn comment is ignored, unless text follows a break in it" (seed: u32)
   pieces = odd_breaks + [" ", "\t", "#", "x", "punch 0:15", "\u{1b}", "\u{a0}", "\u{feff}", "\n#"]
   for size in 0..8 {
     comment = List.filled_by(size, _ => pick(edit rng, pieces)).join("")
-    file = "{hill} #{comment}{pick(edit rng, ["", "\n", "\r\n"])}"
+    file = "{hill_table} #{comment}{pick(edit rng, ["", "\n", "\r\n"])}"
     expect read_or_refuse(file) == plain_reader.read_sheet(file)
   }
 }
@@ -378,7 +340,8 @@ fn first_characters() -> List<Text> {
 }
 
 test "only a line feed or an odd break can end a comment's line" {
-  refused = first_characters().filter(character => read_or_refuse("#{character}x\n{hill}") is none)
+  refused =
+    first_characters().filter(character => read_or_refuse("#{character}x\n{hill_table}") is none)
   expect refused == (odd_breaks + ["\n"]).sorted()
 }
 
@@ -392,11 +355,11 @@ test "a name is refused for just the characters that can't be shown" {
       expect mistake_after(old_name, name)
         == "{line_number}: the name '{name}' holds a character that can't be shown"
     } else {
-      expect parse(hill.replace(old_name, name)).names.has(name)
+      expect parse(hill_table.replace(old_name, name)).names.has(name)
     }
   }
 }
 
 test "a tab, a carriage return or a form feed still separates words" {
-  expect parse(hill.replace(" ", each("\t", "\r", "\u{c}"))).course_at(none) == hill_course()
+  expect parse(hill_table.replace(" ", each("\t", "\r", "\u{c}"))).course_at(none) == hill_course()
 }

@@ -4,23 +4,8 @@ import server/scenarios { CommandResult, run_command, start_command }
 import ./model
 import ./plain_reader { words_of }
 import ./replays
+import ./samples { spur, summit_map, uneven_table }
 import ./sheets { Form, Scale, Sheet }
-
-// The only quick way to the top and back is past the saddle. The round trip takes ten minutes.
-fn spur(limit: Str, penalty: Int) -> Text {
-  """
-    limit {limit}
-    penalty {penalty}
-    start hut
-    finish hut
-    control saddle 10
-    control top 30
-    to hut saddle top
-    from hut - 3:00 20:00
-    from saddle 2:00 - 4:00
-    from top 20:00 1:00 -
-    """
-}
 
 fn with_tool(scene: fn()) {
   scenarios.run(main, autostart: false, files: [("spur", spur("10:00", 5))], scene)
@@ -153,25 +138,6 @@ test "the count of started minutes has commas, and points have none" with scenar
     """)
 }
 
-const summit_map = """
-  limit 25:00
-  penalty 3
-  start Start
-  finish Finish
-  control Bridge 10
-  control Summit 50
-  control Marsh 20
-  pace 7:00
-  climb 10
-  at Start 0 0 100
-  at Bridge 300 400 95
-  at Summit 600 1100 160
-  at Marsh -250 700 90
-  at Finish 100 -50 102
-  leg Summit Finish 6:40
-  leg Start Marsh 8:00
-  """
-
 test "a map's estimates are marked, and a leg that was timed isn't" with scenarios {
   expect_report(summit_map, """
     Place      Leg  Arrival  Points
@@ -255,19 +221,6 @@ test "--table prints a map as a file with a table" with scenarios {
     """
   expect_report(summit_map, printed, options: "--table")
 }
-
-const uneven_table = """
-  limit 1:00:00
-  penalty 2
-  start S
-  finish F
-  control A 10
-  pace 6:00
-  to A S F
-  from A - 3:00 45:01
-  from S 3:10 - 1:00
-  from F 0:01 0:00 -
-  """
 
 test "--table puts a table in order, at the pace in use" with scenarios {
   printed = """
@@ -375,80 +328,60 @@ test "a control that's passed twice is punched once" with scenarios {
     """)
 }
 
-const punched_map = """
-  limit 40:00
-  penalty 3
-  start Start
-  finish Finish
-  control Bridge 10
-  control Summit 50
-  control Marsh 20
-  pace 7:00
-  climb 10
-  punch 0:20
-  at Start 0 0 100
-  at Bridge 500 200 95
-  at Summit 600 1100 160
-  at Marsh -300 700 90
-  at Finish 100 -50 102
-  leg Marsh Finish 6:40
-  """
-
 test "an estimate keeps its mark with a punch, which may change the route" with scenarios {
-  expect_report(
-    punched_map.replace("limit 40:00", "limit 27:50").replace("penalty 3", "penalty 25"),
-    """
-      Place      Leg  Arrival  Points
-      Start              0:00
-      Marsh    ~5:41     5:41      20
-      Summit  ~12:08    17:49      50
-      Finish   ~8:47    26:36
+  // With no punch, there's time for all three controls.
+  course = summit_map.replace("limit 25:00", "limit 26:30").replace("penalty 3", "penalty 25")
+  expect_report(course + "\npunch 0:20", """
+    Place      Leg  Arrival  Points
+    Start              0:00
+    Finish   ~0:56     0:56          run past
+    Marsh    ~6:08     7:04      20
+    Summit  ~11:49    18:53      50
+    Finish    6:40    25:33
 
-      Time       26:36  limit 27:50
-      Points        70
-      Penalty        0  on time
-      Net score     70
-      """,
-  )
+    Time       25:33  limit 26:30
+    Points        70
+    Penalty        0  on time
+    Net score     70
+    """)
 }
 
 test "--pace leaves the punch as it is" with scenarios {
   report = """
     Place      Leg  Arrival  Points
     Start              0:00
-    Marsh    ~7:12     7:12      20
-    Summit  ~15:30    22:42      50
-    Bridge   ~8:30    31:12      10
-    Finish   ~4:53    36:05
+    Bridge   ~4:55     4:55      10
+    Summit  ~13:17    18:12      50
+    Finish    8:44    26:56
 
-    Time       36:05  limit 40:00
-    Points        80
-    Penalty        0  on time
-    Net score     80
+    Time       26:56  limit 25:00
+    Points        60
+    Penalty        6  1:56 late: 2 started minutes at 3
+    Net score     54
     """
-  expect_report(punched_map, report, options: "--pace 9:00")
+  expect_report("punch 0:20\n" + summit_map, report, options: "--pace 9:10")
 }
 
 test "--table prints the punch after the pace, and leaves it out of the legs" with scenarios {
   printed = """
-    limit 40:00
+    limit 25:00
     penalty 3
     start Start
     finish Finish
     control Bridge 10
     control Summit 50
     control Marsh 20
-    pace 9:00
+    pace 9:10
     punch 0:20
 
     to           Start  Bridge  Summit  Marsh  Finish
-    from Start       -    4:52   16:41   6:52    1:12
-    from Bridge   5:19       -   14:01   8:30    4:53
-    from Summit  11:17    8:10       -   8:52   11:18
-    from Marsh    7:46    8:57   15:10      -    8:35
-    from Finish   1:01    4:15   16:31   7:39       -
+    from Start       -    4:35   17:00  10:29    1:13
+    from Bridge   5:03       -   12:57   5:45    5:10
+    from Summit  11:30    7:00       -   8:37    8:44
+    from Marsh    7:44    6:12   15:02      -    8:42
+    from Finish   1:02    4:31   16:49   7:36       -
     """
-  expect_report(punched_map, printed, options: "--table --pace 9:00")
+  expect_report("punch 0:20\n" + summit_map, printed, options: "--table --pace 9:10")
 }
 
 test "--table prints a punch line even if it's 0:00" with scenarios {

@@ -1,12 +1,7 @@
 import random
 import ./course { Points, Seconds, max_number }
 import ./model
-import ./samples { course_of }
-
-// One control, five minutes from the start and finish.
-fn out_and_back(value: Points, limit: Seconds) -> Course {
-  course_of([value], [[0, 300], [300, 0]], limit, 10)
-}
+import ./samples { course_of, out_and_back }
 
 test "finishing on time is free, and one second over costs a whole minute" {
   expect best_route(out_and_back(1, 600)) == [0, 1]
