@@ -1,7 +1,7 @@
 import random
 import ./plain_reader { odd_breaks }
 import ./samples { hill_course, hill_map, hill_table }
-import ./sheets { Form, Scale, Sheet, file_of, pick }
+import ./sheets { Form, Scale, Sheet, file_of, pick, up_to }
 
 test "a row holds the times from its place" {
   expect parse(hill_table).course_at(none) == hill_course()
@@ -52,10 +52,9 @@ test "each time and value lands on its leg or control, however the file is shuff
   scale: Scale,
 ) {
   var rng = random.new(seed)
-  for control_count in [0, rng.between(1, 17), 18] {
-    sheet = sheets.draw(edit rng, control_count, is_loop, scale)
-    lines = sheet.shuffled_lines(edit rng)
-    expect sheet_of(parse(file_of(edit rng, lines))) == sheet
+  for count in sheets.every_size {
+    sheet = sheets.draw(edit rng, count, is_loop, scale)
+    expect sheet_of(parse(sheet.shuffled_file(edit rng))) == sheet
   }
 }
 
@@ -195,11 +194,9 @@ fn read_or_refuse(file: Str, runner_pace: Pace? = none) -> Sheet? {
 
 test "a table's times are scaled to any pace" (seed: u32, is_loop: Bool, scale: Scale) {
   var rng = random.new(seed)
-  control_count = rng.below(5)
-  var sheet = sheets.draw(edit rng, control_count, is_loop, scale)
+  var sheet = sheets.draw(edit rng, up_to(4), is_loop, scale)
   sheet.pace = sheets.draw_pace(edit rng, scale)
-  lines = sheet.shuffled_lines(edit rng)
-  file = file_of(edit rng, lines)
+  file = sheet.shuffled_file(edit rng)
   expect read_or_refuse(file) == sheet
 
   pace = sheets.draw_pace(edit rng, scale)
@@ -212,9 +209,8 @@ test "a drawn map is accepted, and gets the plain reader's legs at any pace" (
   scale: Scale,
 ) {
   var rng = random.new(seed)
-  for control_count in [0, rng.between(1, 17), 18] {
-    lines = sheets.draw_lines(edit rng, control_count, is_loop, scale, :map)
-    file = file_of(edit rng, lines)
+  for count in sheets.every_size {
+    file = sheets.draw_file(edit rng, count, is_loop, scale, :map)
     expect sheet_of(parse(file)) == plain_reader.read_sheet(file)
 
     for pace in [rng.between(1, 100), sheets.draw_pace(edit rng, scale)] {
@@ -243,9 +239,7 @@ test "a line or a word too few or too many is refused, and a bad line is named" 
   slip: Slip,
 ) {
   var rng = random.new(seed)
-  control_count = rng.below(4)
-  sound =
-    sheets.draw_lines(edit rng, control_count, is_loop, :fine, each(Form.plain_table, Form.map))
+  sound = sheets.draw_lines(edit rng, up_to(3), is_loop, :fine, each(Form.plain_table, Form.map))
   for at, words in sound {
     // A file needn't have any 'leg' or 'punch' lines.
     if slip == :lost_line and words[0] is "leg" | "punch" { continue }
@@ -284,8 +278,7 @@ test "a file with any word replaced is refused, or read just as it stands" (
   is_loop: Bool,
 ) {
   var rng = random.new(seed)
-  control_count = rng.below(3)
-  sound = sheets.draw_lines(edit rng, control_count, is_loop, :fine, each(Form.all))
+  sound = sheets.draw_lines(edit rng, up_to(2), is_loop, :fine, each(Form.all))
   own_words = sound.flat_map(words => words)
   for at, words in sound {
     for word in 0..words.size {
@@ -309,8 +302,7 @@ test "no line is lost in the comment above it, whatever break comes between them
   form: Form,
 ) {
   var rng = random.new(seed)
-  control_count = rng.below(3)
-  lines = sheets.draw_lines(edit rng, control_count, is_loop, :fine, form)
+  lines = sheets.draw_lines(edit rng, up_to(2), is_loop, :fine, form)
   for at in 1..lines.size {
     above = lines[..at].map(words => words.join(" ")).join(pick(edit rng, ["\n", "\r\n"]))
     comment = pick(edit rng, ["#", " # river", " # a # b ", "\t# 山\u{2029}\t"])

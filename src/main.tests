@@ -5,7 +5,7 @@ import ./model
 import ./plain_reader { words_of }
 import ./replays
 import ./samples { spur, summit_map, uneven_table }
-import ./sheets { Form, Scale, Sheet }
+import ./sheets { Form, Scale, Sheet, up_to }
 
 fn with_tool(scene: fn()) {
   scenarios.run(main, autostart: false, files: [("spur", spur("10:00", 5))], scene)
@@ -425,9 +425,7 @@ test "solving what --table prints gives the same report as its file, but for the
 ) with scenarios {
   var rng = random.new(seed)
   with_tool(() => {
-    control_count = rng.between(0, 5)
-    lines = sheets.draw_lines(edit rng, control_count, is_loop, :coarse, form)
-    file = sheets.file_of(edit rng, lines)
+    file = sheets.draw_file(edit rng, up_to(5), is_loop, :coarse, form)
     pace = sheets.in_minutes(rng.between(1, 200))
     arguments = if has_option and form != :plain_table { "--pace {pace} -" } else { "-" }
     direct = run_command(arguments, input: file)
@@ -445,8 +443,7 @@ test "a drawn file gets the same report with a punch of 0:00 as with none" (
 ) with scenarios {
   var rng = random.new(seed)
   with_tool(() => {
-    control_count = rng.between(0, 5)
-    lines = sheets.draw_lines(edit rng, control_count, is_loop, :coarse, form)
+    lines = sheets.draw_lines(edit rng, up_to(5), is_loop, :coarse, form)
     file = sheets.file_of(edit rng, lines.filter(words => words[0] != "punch"))
     plain = run_command("-", input: file)
     expect plain.exit_code == 0
@@ -472,10 +469,8 @@ test "a drawn course's printed route replays against its file, and is the best" 
 ) with scenarios {
   var rng = random.new(seed)
   with_tool(() => {
-    control_count = rng.between(0, 5)
-    sheet = sheets.draw(edit rng, control_count, is_loop, scale)
-    lines = sheet.shuffled_lines(edit rng)
-    scenarios.write_file("drawn", sheets.file_of(edit rng, lines))
+    sheet = sheets.draw(edit rng, up_to(5), is_loop, scale)
+    scenarios.write_file("drawn", sheet.shuffled_file(edit rng))
     expect_best(run_command("drawn"), sheet)
   })
 }
@@ -486,9 +481,7 @@ test "a drawn map's printed route at another pace replays, and is the best" (
 ) with scenarios {
   var rng = random.new(seed)
   with_tool(() => {
-    control_count = rng.between(0, 5)
-    lines = sheets.draw_lines(edit rng, control_count, is_loop, :fine, :map)
-    file = sheets.file_of(edit rng, lines)
+    file = sheets.draw_file(edit rng, up_to(5), is_loop, :fine, :map)
     pace = rng.between(1, 600)
     sheet = plain_reader.read_sheet(file, pace) else panic("the map is sound")
     expect_best(run_command("--pace {sheets.in_minutes(pace)} -", input: file), sheet)
@@ -657,8 +650,7 @@ test "whatever word has an odd character, nothing that's printed can disturb a t
 ) with scenarios {
   var rng = random.new(seed)
   with_tool(() => {
-    control_count = rng.below(3)
-    sound = sheets.draw_lines(edit rng, control_count, is_loop, :coarse, form)
+    sound = sheets.draw_lines(edit rng, up_to(2), is_loop, :coarse, form)
 
     // A word is changed wherever it's used, so that a renamed place still fits the other lines.
     for word in Set.of(sound.flat_map(words => words)) {

@@ -2,6 +2,7 @@ import random
 import ./course { Points, Seconds, max_number }
 import ./model
 import ./samples { course_of, out_and_back }
+import ./sheets { Scale }
 
 test "finishing on time is free, and one second over costs a whole minute" {
   expect best_route(out_and_back(1, 600)) == [0, 1]
@@ -101,28 +102,22 @@ test "the largest numbers don't overflow" {
 
 type FewControls = Int where 0 <= it <= 5
 
-// Times in half minutes make for many ties, and for finishes that are just on a minute.
-table Grain | seconds: Int {
-  fine      | 1
-  coarse    | 30
-}
-
 test "the route is as good as a search of all routes finds" (
   seed: u32,
   controls: FewControls,
   is_loop: Bool,
-  grain: Grain,
 ) {
+  step = each(Scale.fine, Scale.coarse).step
   var rng = random.new(seed), values = List<Points>(), legs = List<List<Seconds>>()
   places = controls + if is_loop { 1 } else { 2 }
   for _ in 0..controls { values.push(rng.below(6)) }
   for _ in 0..places {
-    legs.push(List.filled_by(places, _ => Seconds(rng.below(300 / grain.seconds) * grain.seconds)))
+    legs.push(List.filled_by(places, _ => Seconds(rng.below(300 / step) * step)))
   }
 
-  course = course_of(values, legs, rng.below(600 / grain.seconds) * grain.seconds, rng.below(4))
+  course = course_of(values, legs, rng.below(600 / step) * step, rng.below(4))
   expect_best(course)
-  expect_best(Course { ..course, punch: rng.between(1, 120 / grain.seconds) * grain.seconds })
+  expect_best(Course { ..course, punch: rng.between(1, 120 / step) * step })
 }
 
 // Legs of a minute or so, and values of 0 or 1, leave many routes level.

@@ -45,7 +45,20 @@ const names: List<Text> = [
   "at", "leg", "~", "punch",
 ]
 
-pub fn draw(edit rng: Rng, control_count: Size, is_loop: Bool, scale: Scale) -> Sheet {
+// How many controls a drawn course may have.
+pub data ControlCount { fewest: Size, most: Size }
+
+pub fn up_to(most: Size) -> ControlCount { ControlCount { fewest: 0, most } }
+
+// Both ends of the range are always tried.
+pub const every_size: List<ControlCount> = [
+  ControlCount { fewest: 0, most: 0 },
+  ControlCount { fewest: 1, most: 17 },
+  ControlCount { fewest: 18, most: 18 },
+]
+
+pub fn draw(edit rng: Rng, count: ControlCount, is_loop: Bool, scale: Scale) -> Sheet {
+  control_count = rng.between(count.fewest, count.most)
   var unused = copy names
   rng.shuffle(edit unused)
   var sheet = Sheet {
@@ -89,8 +102,14 @@ pub fn in_hours(seconds: Int) -> Text {
   "{seconds / 3600}:{(seconds % 3600 / 60).zero_pad(2)}:{(seconds % 60).zero_pad(2)}"
 }
 
-// The words of each line of a file for this course, with the lines and the columns shuffled.
-pub fn Sheet.shuffled_lines(self, edit rng: Rng) -> List<List<Text>> {
+// A file for this course, with the lines and the columns shuffled.
+pub fn Sheet.shuffled_file(self, edit rng: Rng) -> Text {
+  lines = @shuffled_lines(edit rng)
+  file_of(edit rng, lines)
+}
+
+// The words of each line of such a file.
+fn Sheet.shuffled_lines(self, edit rng: Rng) -> List<List<Text>> {
   var columns = @places()
   rng.shuffle(edit columns)
   var lines: List<List<Text>> = [[Text("to")] + columns]
@@ -155,12 +174,12 @@ pub type Form = plain_table | paced_table | map
 // Draws the lines of a sound file. At the huge scale, another pace may make its legs too long.
 pub fn draw_lines(
   edit rng: Rng,
-  control_count: Size,
+  count: ControlCount,
   is_loop: Bool,
   scale: Scale,
   form: Form,
 ) -> List<List<Text>> {
-  var sheet = draw(edit rng, control_count, is_loop, scale)
+  var sheet = draw(edit rng, count, is_loop, scale)
   match form {
     :plain_table => sheet.shuffled_lines(edit rng)
     :paced_table => {
@@ -173,6 +192,17 @@ pub fn draw_lines(
       sheet.map_lines(edit rng, scale)
     }
   }
+}
+
+pub fn draw_file(
+  edit rng: Rng,
+  count: ControlCount,
+  is_loop: Bool,
+  scale: Scale,
+  form: Form,
+) -> Text {
+  lines = draw_lines(edit rng, count, is_loop, scale, form)
+  file_of(edit rng, lines)
 }
 
 // Joins the words by any spacing, and may add a comment to a line. It adds no lines.

@@ -61,9 +61,8 @@ test "a drawn file's table reads back as the same course, with or without the pa
   form: Form,
 ) {
   var rng = random.new(seed)
-  for control_count in [0, rng.between(1, 17), 18] {
-    lines = sheets.draw_lines(edit rng, control_count, is_loop, scale, form)
-    plan = course_file.parse(sheets.file_of(edit rng, lines))
+  for count in sheets.every_size {
+    plan = course_file.parse(sheets.draw_file(edit rng, count, is_loop, scale, form))
 
     // At the huge scale, a slower runner's legs could be too long.
     pace: Pace? = if plan.pace is some(file_pace) {
