@@ -7,14 +7,27 @@ import ./replays
 import ./samples { spur, summit_map, uneven_table }
 import ./sheets { Form, Scale, Sheet, up_to }
 
-fn with_tool(scene: fn()) {
+// The machine has one course file, called spur.
+pub fn with_tool(scene: fn()) {
   scenarios.run(main, autostart: false, files: [("spur", spur("10:00", 5))], scene)
 }
 
-fn expect_report(course: Str, report: Str, options: Str = "") {
+pub fn expect_report(course: Str, report: Str, options: Str = "") {
+  expect_output("{options} -", course, report)
+}
+
+pub fn expect_table(course: Str, printed: Str, options: Str = "") {
+  expect_output("--table {options} -", course, printed)
+}
+
+fn expect_output(arguments: Str, input: Str, output: Str) {
   with_tool(() => {
-    expect run_command("{options} -", input: course) == CommandResult { stdout: "{report}\n" }
+    expect run_command(arguments, input: input) == CommandResult { stdout: "{output}\n" }
   })
+}
+
+pub fn refusal(exit_code: u8, message: Str) -> CommandResult {
+  CommandResult { exit_code, stderr: "score-course: {message}\n" }
 }
 
 test "a route that's exactly on time, and passes a control twice" with scenarios {
@@ -201,44 +214,6 @@ test "a route goes round by estimates where the timed leg is slower" with scenar
     """)
 }
 
-test "--table prints a map as a file with a table" with scenarios {
-  printed = """
-    limit 25:00
-    penalty 3
-    start Start
-    finish Finish
-    control Bridge 10
-    control Summit 50
-    control Marsh 20
-    pace 7:00
-
-    to           Start  Bridge  Summit  Marsh  Finish
-    from Start       -    3:30   12:59   8:00    0:56
-    from Bridge   3:51       -    9:54   4:23    3:57
-    from Summit   8:47    5:21       -   6:35    6:40
-    from Marsh    5:55    4:44   11:29      -    6:39
-    from Finish   0:48    3:27   12:51   5:48       -
-    """
-  expect_report(summit_map, printed, options: "--table")
-}
-
-test "--table puts a table in order, at the pace in use" with scenarios {
-  printed = """
-    limit 1:00:00
-    penalty 2
-    start S
-    finish F
-    control A 10
-    pace 8:00
-
-    to         S     A        F
-    from S     -  4:14     1:20
-    from A  4:00     -  1:00:02
-    from F  0:00  0:02        -
-    """
-  expect_report(uneven_table, printed, options: "--table --pace 8:00")
-}
-
 const punched_table = """
   limit 10:00
   penalty 4
@@ -381,7 +356,7 @@ test "--table prints the punch after the pace, and leaves it out of the legs" wi
     from Marsh    7:44    6:12   15:02      -    8:42
     from Finish   1:02    4:31   16:49   7:36       -
     """
-  expect_report("punch 0:20\n" + summit_map, printed, options: "--table --pace 9:10")
+  expect_table("punch 0:20\n" + summit_map, printed, options: "--pace 9:10")
 }
 
 test "--table prints a punch line even if it's 0:00" with scenarios {
@@ -409,30 +384,6 @@ test "a bad punch or a second one is refused, and its line is named" with scenar
       == refusal(1, "line 12: this is a second 'punch' line")
     expect run_command("-", input: punched_table.replace("0:15", "15"))
       == refusal(1, "line 7: '15' isn't a time such as 4:05 or 1:30:00, up to 277777:46:39")
-  })
-}
-
-// The words of each line, without the marks on estimates.
-fn unmarked(report: Str) -> List<List<Text>> {
-  report.replace("~", "").lines().map(line => words_of(line))
-}
-
-test "solving what --table prints gives the same report as its file, but for the marks" (
-  seed: u32,
-  is_loop: Bool,
-  form: Form,
-  has_option: Bool,
-) with scenarios {
-  var rng = random.new(seed)
-  with_tool(() => {
-    file = sheets.draw_file(edit rng, up_to(5), is_loop, :coarse, form)
-    pace = sheets.in_minutes(rng.between(1, 200))
-    arguments = if has_option and form != :plain_table { "--pace {pace} -" } else { "-" }
-    direct = run_command(arguments, input: file)
-    written = run_command("--table {arguments}", input: file)
-    again = run_command(arguments, input: written.stdout)
-    expect [direct, written, again].all(run => run.exit_code == 0)
-    expect unmarked(again.stdout) == unmarked(direct.stdout)
   })
 }
 
@@ -486,10 +437,6 @@ test "a drawn map's printed route at another pace replays, and is the best" (
     sheet = plain_reader.read_sheet(file, pace) else panic("the map is sound")
     expect_best(run_command("--pace {sheets.in_minutes(pace)} -", input: file), sheet)
   })
-}
-
-fn refusal(exit_code: u8, message: Str) -> CommandResult {
-  CommandResult { exit_code, stderr: "score-course: {message}\n" }
 }
 
 test "what can't be read gets a message, an exit code and no route" with scenarios {
@@ -633,7 +580,7 @@ test "--table keeps a name's accents and direction marks" with scenarios {
     from Hut      -  3:00
     from Höhe\u{200f}  2:50     -
     """
-  expect_report(hut_table.replace("A", "Höhe\u{200f}"), printed, options: "--table")
+  expect_table(hut_table.replace("A", "Höhe\u{200f}"), printed)
 }
 
 // Draws a character that can't be printed, or one of their neighbours, or a joiner or a mark.
@@ -713,17 +660,6 @@ test "a map that has lost its leg lines is solved by estimates alone" with scena
   with_tool(() => {
     expect run_command("-", input: summit_map.cut_text("leg ").0).stdout
       .ends_with("Net score     77\n")
-  })
-}
-
-test "a table keeps its map's answer only at the pace that it was printed for" with scenarios {
-  with_tool(() => {
-    for (printing, net) in [("--table --pace 8:20 -", 62), ("--table -", 60)] {
-      printed = run_command(printing, input: summit_map).stdout
-      expect run_command("--pace 8:20 -", input: printed).stdout.ends_with("Net score     {net}\n")
-    }
-
-    expect run_command("--pace 8:20 -", input: summit_map).stdout.ends_with("Net score     62\n")
   })
 }
 
