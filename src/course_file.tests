@@ -3,26 +3,7 @@ import ./plain_reader { odd_breaks }
 import ./samples { hill_course, hill_map, hill_table }
 import ./sheets { Form, Scale, Sheet, file_of, pick, up_to }
 
-test "a row holds the times from its place" {
-  expect parse(hill_table).course_at(none) == hill_course()
-}
-
-test "lines may be in any order" {
-  expect parse(hill_table.lines().reversed().join("\n")).course_at(none) == hill_course()
-}
-
-test "comments, blank lines, tabs, CR LF and a byte-order mark make no difference" {
-  text =
-    "\u{feff}" + hill_table.replace(" ", " \t").replace("\n", each("\r\n\r\n", " # from S\n#\n"))
-  expect parse(text).course_at(none) == hill_course()
-}
-
-test "the start may be the finish, and there needn't be controls" {
-  course = parse("limit 1:00\npenalty 0\nstart A\nfinish A\nto A\nfrom A -")
-  expect (course.names.size, course.values.size, course.start, course.finish) == (1, 0, 0, 0)
-}
-
-fn sheet_of(plan: Plan, runner_pace: Pace? = none) -> Sheet {
+pub fn sheet_of(plan: Plan, runner_pace: Pace? = none) -> Sheet {
   course = plan.course_at(runner_pace)
   var legs = Map<(Text, Text), Int>(), estimates = Set<(Text, Text)>()
   for origin, row in course.legs {
@@ -46,6 +27,38 @@ fn sheet_of(plan: Plan, runner_pace: Pace? = none) -> Sheet {
   }
 }
 
+pub fn read_or_refuse(file: Str, runner_pace: Pace? = none) -> Sheet? {
+  sheet_of(parse(file), runner_pace) catch _ { none }
+}
+
+// What's said about a file once some of its text is replaced.
+pub fn mistake_after(before: Str, after: Str, file: Str = hill_table) -> Text {
+  _ = parse(file.replace(before, after)) catch mistake {
+    return if mistake.line_number is some(n) { "{n}: {mistake.message}" } else { mistake.message }
+  }
+
+  "accepted"
+}
+
+test "a row holds the times from its place" {
+  expect parse(hill_table).course_at(none) == hill_course()
+}
+
+test "lines may be in any order" {
+  expect parse(hill_table.lines().reversed().join("\n")).course_at(none) == hill_course()
+}
+
+test "comments, blank lines, tabs, CR LF and a byte-order mark make no difference" {
+  text =
+    "\u{feff}" + hill_table.replace(" ", " \t").replace("\n", each("\r\n\r\n", " # from S\n#\n"))
+  expect parse(text).course_at(none) == hill_course()
+}
+
+test "the start may be the finish, and there needn't be controls" {
+  course = parse("limit 1:00\npenalty 0\nstart A\nfinish A\nto A\nfrom A -")
+  expect (course.names.size, course.values.size, course.start, course.finish) == (1, 0, 0, 0)
+}
+
 test "each time and value lands on its leg or control, however the file is shuffled" (
   seed: u32,
   is_loop: Bool,
@@ -58,15 +71,6 @@ test "each time and value lands on its leg or control, however the file is shuff
   }
 }
 
-// What's said about a file once some of its text is replaced.
-fn mistake_after(before: Str, after: Str, file: Str = hill_table) -> Text {
-  _ = parse(file.replace(before, after)) catch mistake {
-    return if mistake.line_number is some(n) { "{n}: {mistake.message}" } else { mistake.message }
-  }
-
-  "accepted"
-}
-
 test "mistakes in the settings are refused" {
   expect mistake_after("limit", "limt")
     == "1: 'limt' isn't one of: limit, penalty, start, finish, control, to, from, pace, punch, climb, at, leg"
@@ -77,16 +81,6 @@ test "mistakes in the settings are refused" {
   expect mistake_after("penalty 3", "penalty -3")
     == "2: '-3' isn't a whole number of points from 0 to 999999999"
   expect mistake_after("finish F", "finish F\nstart F") == "5: this is a second 'start' line"
-}
-
-test "mistakes in the pace are refused" {
-  expect mistake_after("penalty 3", "penalty 3\npace 0:01") == "accepted"
-  expect mistake_after("penalty 3", "penalty 3\npace") == "3: expected 'pace TIME'"
-  expect mistake_after("penalty 3", "penalty 3\npace 7:00\npace 7:00")
-    == "4: this is a second 'pace' line"
-  word = each("0:00", "7", "-7:00", "277777:46:40")
-  expect mistake_after("penalty 3", "penalty 3\npace {word}")
-    == "3: '{word}' isn't a pace such as 7:00, from 0:01 to 277777:46:39"
 }
 
 test "a table or a map may have a punch line anywhere, with any time" {
@@ -186,21 +180,6 @@ test "a file can't have both a map and a table" {
     == "6: a map can't have a 'to' line, and the '{keyword}' on line 10 makes this file a map"
   expect map_mistake_after("leg S F 0:00", "from S - 6:00 1:00")
     == "12: a map can't have a 'from' line, and the 'climb' on line 7 makes this file a map"
-}
-
-fn read_or_refuse(file: Str, runner_pace: Pace? = none) -> Sheet? {
-  sheet_of(parse(file), runner_pace) catch _ { none }
-}
-
-test "a table's times are scaled to any pace" (seed: u32, is_loop: Bool, scale: Scale) {
-  var rng = random.new(seed)
-  var sheet = sheets.draw(edit rng, up_to(4), is_loop, scale)
-  sheet.pace = sheets.draw_pace(edit rng, scale)
-  file = sheet.shuffled_file(edit rng)
-  expect read_or_refuse(file) == sheet
-
-  pace = sheets.draw_pace(edit rng, scale)
-  expect read_or_refuse(file, pace) == plain_reader.read_sheet(file, pace)
 }
 
 test "a drawn map is accepted, and gets the plain reader's legs at any pace" (

@@ -4,7 +4,7 @@ import server/scenarios { CommandResult, run_command, start_command }
 import ./model
 import ./plain_reader { words_of }
 import ./replays
-import ./samples { spur, summit_map, uneven_table }
+import ./samples { spur, summit_map }
 import ./sheets { Form, Scale, Sheet, up_to }
 
 // The machine has one course file, called spur.
@@ -165,22 +165,6 @@ test "a map's estimates are marked, and a leg that was timed isn't" with scenari
     Penalty        6  1:02 late: 2 started minutes at 3
     Net score     74
     """)
-}
-
-test "a slower runner gets a map's estimates afresh, and its timed legs scaled" with scenarios {
-  report = """
-    Place      Leg  Arrival  Points
-    Start              0:00
-    Bridge   ~4:35     4:35      10
-    Summit  ~12:57    17:32      50
-    Finish    8:44    26:16
-
-    Time       26:16  limit 25:00
-    Points        60
-    Penalty        6  1:16 late: 2 started minutes at 3
-    Net score     54
-    """
-  expect_report(summit_map, report, options: "--pace 9:10")
 }
 
 test "a route goes round by estimates where the timed leg is slower" with scenarios {
@@ -450,71 +434,10 @@ test "what can't be read gets a message, an exit code and no route" with scenari
   })
 }
 
-test "--pace scales the legs, and leaves the limit and the penalty" with scenarios {
-  with_tool(() => {
-    expect run_command("--pace 6:30 -", input: "pace 6:00\n" + spur("10:00", 5)).stdout == """
-      Place    Leg  Arrival  Points
-      hut              0:00
-      saddle  3:15     3:15      10
-      top     4:20     7:35      30
-      saddle  1:05     8:40       0  already scored
-      hut     2:10    10:50
-
-      Time       10:50  limit 10:00
-      Points        40
-      Penalty        5  0:50 late: 1 started minute at 5
-      Net score     35
-
-      """
-    expect run_command("-", input: "pace 6:00\n" + spur("10:00", 5)) == run_command("spur")
-  })
-}
-
-test "--pace is refused if the file has no pace, or if a leg gets too long" with scenarios {
-  with_tool(() => {
-    expect run_command(
-      each("--pace 8:00 -", "--table --pace 8:00 -"),
-      input: uneven_table.replace("pace 6:00\n", ""),
-    ) == refusal(1, "there's no line 'pace TIME', which --pace needs")
-    expect run_command("--pace 50000:00 -", input: "pace 0:01\n" + spur("10:00", 5))
-      == refusal(1, "the leg from 'top' to 'hut' takes more than 277777:46:39")
-  })
-}
-
 test "a map is refused if a place isn't on it" with scenarios {
   with_tool(() => {
     expect run_command("-", input: summit_map.replace("at Marsh -250 700 90\n", ""))
       == refusal(1, "there's no 'at' line for 'Marsh'")
-  })
-}
-
-test "an estimate that's too long is refused, unless a pace or a leg mends it" with scenarios {
-  course = """
-    limit 1:00:00
-    penalty 1
-    start Valley
-    finish Peak
-    pace 7:00
-    climb 999
-    at Valley 0 0 0
-    at Peak 0 0 9999999
-    """
-  with_tool(() => {
-    expect run_command("-", input: course)
-      == refusal(1, "the leg from 'Valley' to 'Peak' takes more than 277777:46:39")
-    expect run_command("--pace 0:01 -", input: course).stdout.contains("Peak    ~2775:00:00")
-    expect run_command("-", input: course + "\nleg Valley Peak 5:00").stdout
-      .contains("Peak    5:00")
-  })
-}
-
-test "a --pace that isn't a time of at least 0:01 is a wrong command line" with scenarios {
-  with_tool(() => {
-    for value in ["0:00", "9", "9:60", "-9:00", "fast", "277777:46:40", ""] {
-      run = run_command("spur --pace={value}")
-      expect run.exit_code == 2 and run.stdout == ""
-      expect run.stderr.contains("must be a time of at least 0:01")
-    }
   })
 }
 
@@ -660,13 +583,6 @@ test "a map that has lost its leg lines is solved by estimates alone" with scena
   with_tool(() => {
     expect run_command("-", input: summit_map.cut_text("leg ").0).stdout
       .ends_with("Net score     77\n")
-  })
-}
-
-test "if --pace is given twice, the last counts" with scenarios {
-  with_tool(() => {
-    run = run_command("--pace 5:00 --pace 8:20 -", input: summit_map)
-    expect run.exit_code == 0 and run == run_command("--pace 8:20 -", input: summit_map)
   })
 }
 
