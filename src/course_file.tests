@@ -83,23 +83,6 @@ test "mistakes in the settings are refused" {
   expect mistake_after("finish F", "finish F\nstart F") == "5: this is a second 'start' line"
 }
 
-test "a table or a map may have a punch line anywhere, with any time" {
-  file = each(hill_table, hill_map)
-  expect parse(file).punch is none
-  expect parse("punch 0:00\n{file}").punch == 0
-  expect parse("{file}\npunch 277777:46:39").punch == 999_999_999
-}
-
-test "mistakes in the punch are refused" {
-  expect mistake_after("penalty 3", "penalty 3\n{each("punch", "punch 0:15 0:15")}")
-    == "3: expected 'punch TIME'"
-  expect mistake_after("penalty 3", "penalty 3\npunch 0:15\npunch 0:15")
-    == "4: this is a second 'punch' line"
-  word = each("15", "-", "-0:15", "0:60", "277777:46:40")
-  expect mistake_after("penalty 3", "penalty 3\npunch {word}")
-    == "3: '{word}' isn't a time such as 4:05 or 1:30:00, up to 277777:46:39"
-}
-
 test "mistakes in the controls are refused" {
   expect mistake_after("top 30", "top") == "5: expected 'control NAME POINTS'"
   expect mistake_after("top 30", "top 1000000000")

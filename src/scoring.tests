@@ -24,15 +24,3 @@ test "staying at the start scores nothing" {
   expect score(slope(), [])
     == Scorecard { arrivals: [], seconds: 0, points: 0, late_minutes: 0, penalty: 0, net: 0 }
 }
-
-test "a control's punch is in its arrival time, the first time only, and counts toward the limit" {
-  card = score(Course { ..slope(), punch: 16 }, [0, 1, 0, 2])
-  expect card.arrivals.map(arrival => arrival.seconds) == [416, 482, 682, 782]
-  expect (card.seconds, card.late_minutes, card.net) == (782, 4, 12)
-}
-
-test "there's no punch at the start, at the finish or at a control that's worth 0" {
-  course = Course { ..slope(), values: [30, 0], punch: 16 }
-  expect score(course, [1, 2, 0, 2]).arrivals.map(arrival => arrival.seconds)
-    == [150, 210, 626, 726]
-}

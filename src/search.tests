@@ -69,29 +69,6 @@ test "a direct leg wins a tie with a detour past a control that's already scored
   expect best_route(course) == [1, 0, 2]
 }
 
-test "a punch counts toward the limit" {
-  expect best_route(Course { ..out_and_back(9, 615), punch: 15 }) == [0, 1]
-  expect best_route(Course { ..out_and_back(9, 614), punch: 15 }) == []
-}
-
-test "a slower leg is taken to keep clear of a control that isn't worth its punch" {
-  // It's 9:40 from the start to the finish past the control, and 10:00 by the direct leg.
-  legs: List<List<Seconds>> = [[0, 900, 290], [290, 0, 600], [900, 900, 0]]
-  expect best_route(course_of([5], legs, 600, 9, punch: 20)) == [0, 2]
-  expect best_route(course_of([5], legs, 600, 9, punch: 21)) == [2]
-  expect best_route(course_of([0], legs, 600, 9, punch: 21)) == [0, 2]
-}
-
-test "the way back from a dead end passes its controls with no second punch" {
-  // A path leads from the start past controls 0 to 3, and each step takes a minute either way.
-  legs = List.filled_by(5, a => {
-    List.filled_by(5, b => Seconds(if ((a + 1) % 5 - (b + 1) % 5).abs() == 1 { 60 } else { 900 }))
-  })
-
-  expect best_route(course_of([5, 5, 5, 5], legs, 600, 9, punch: 30)) == [0, 1, 2, 3, 2, 1, 0, 4]
-  expect best_route(course_of([5, 5, 5, 5], legs, 599, 9, punch: 30)) == [0, 1, 2, 1, 0, 4]
-}
-
 test "the largest numbers don't overflow" {
   legs: List<List<Seconds>> = List.filled(8, List.filled(8, Seconds(max_number)))
   values: List<Points> = List.filled(6, Points(max_number))
