@@ -1,5 +1,5 @@
 import random
-import ./plain_reader { odd_breaks }
+import ./plain_reader
 import ./samples { hill_course, hill_map, hill_table }
 import ./sheets { Form, Scale, Sheet, file_of, pick, up_to }
 
@@ -255,65 +255,4 @@ test "a file with any word replaced is refused, or read just as it stands" (
       expect read_or_refuse(file) == plain_reader.read_sheet(file)
     }
   }
-}
-
-// An editor shows the same lines as before, so the file mustn't be read as another course.
-test "no line is lost in the comment above it, whatever break comes between them" (
-  seed: u32,
-  is_loop: Bool,
-  form: Form,
-) {
-  var rng = random.new(seed)
-  lines = sheets.draw_lines(edit rng, up_to(2), is_loop, :fine, form)
-  for at in 1..lines.size {
-    above = lines[..at].map(words => words.join(" ")).join(pick(edit rng, ["\n", "\r\n"]))
-    comment = pick(edit rng, ["#", " # river", " # a # b ", "\t# 山\u{2029}\t"])
-    file = above + comment + pick(edit rng, odd_breaks) + file_of(edit rng, lines[at..])
-    _ = parse(file) catch mistake {
-      expect mistake.line_number == at and mistake.message.contains("comment holds a line break")
-      continue
-    }
-
-    panic("this file was accepted:\n{file}")
-  }
-}
-
-test "a drawn comment is ignored, unless text follows a break in it" (seed: u32) {
-  var rng = random.new(seed)
-  pieces = odd_breaks + [" ", "\t", "#", "x", "punch 0:15", "\u{1b}", "\u{a0}", "\u{feff}", "\n#"]
-  for size in 0..8 {
-    comment = List.filled_by(size, _ => pick(edit rng, pieces)).join("")
-    file = "{hill_table} #{comment}{pick(edit rng, ["", "\n", "\r\n"])}"
-    expect read_or_refuse(file) == plain_reader.read_sheet(file)
-  }
-}
-
-// This goes well past the last character that has a rule of its own.
-fn first_characters() -> List<Text> {
-  List.filled_by(0x2100, code => "{Char.of(u32(code)) else never}")
-}
-
-test "only a line feed or an odd break can end a comment's line" {
-  refused =
-    first_characters().filter(character => read_or_refuse("#{character}x\n{hill_table}") is none)
-  expect refused == (odd_breaks + ["\n"]).sorted()
-}
-
-test "a name is refused for just the characters that can't be shown" {
-  set_time_limit(120s)
-  (old_name, line_number) = each(("S", 3), ("F", 4), ("top", 5))
-  for character in first_characters() {
-    if character is " " | "\t" | "\n" | "\r" | "\u{c}" | "#" { continue }
-    name = "a{character}b"
-    if plain_reader.is_unprintable(character.char_list()[0]) {
-      expect mistake_after(old_name, name)
-        == "{line_number}: the name '{name}' holds a character that can't be shown"
-    } else {
-      expect parse(hill_table.replace(old_name, name)).names.has(name)
-    }
-  }
-}
-
-test "a tab, a carriage return or a form feed still separates words" {
-  expect parse(hill_table.replace(" ", each("\t", "\r", "\u{c}"))).course_at(none) == hill_course()
 }

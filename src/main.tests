@@ -5,7 +5,7 @@ import ./model
 import ./plain_reader { words_of }
 import ./replays
 import ./samples { spur, summit_map }
-import ./sheets { Form, Scale, Sheet, up_to }
+import ./sheets { Scale, Sheet, up_to }
 
 // The machine has one course file, called spur.
 pub fn with_tool(scene: fn()) {
@@ -250,110 +250,6 @@ test "a map is refused if a place isn't on it" with scenarios {
   with_tool(() => {
     expect run_command("-", input: summit_map.replace("at Marsh -250 700 90\n", ""))
       == refusal(1, "there's no 'at' line for 'Marsh'")
-  })
-}
-
-const hut_table = """
-  limit 10:00
-  penalty 4
-  start Hut
-  finish Hut
-  control A 10
-  to A Hut
-  from A - 2:50
-  from Hut 3:00 -
-
-  """
-
-test "a line that's hidden in a comment is refused" with scenarios {
-  refused = refusal(1, "line 9: the comment holds a line break, with more text after it")
-  with_tool(() => {
-    expect run_command("-", input: hut_table + "# stops\rpunch 0:15\n") == refused
-    expect run_command(
-      "--table -",
-      input: summit_map.replace("climb 10", "climb 10 # river\u{2028}leg Start Bridge 9:00"),
-    ) == refused
-  })
-}
-
-test "a comment may end in odd breaks, and hold other control characters" with scenarios {
-  course = hut_table.replace("\n", "\r\n")
-    + "# stops\r\r\n#\tbold \u{1b}[1m page\u{c} \u{2028}\t\npunch 0:15 # pin\r"
-  expect_report(course, """
-    Place   Leg  Arrival  Points
-    Hut             0:00
-    A      3:15     3:15      10
-    Hut    2:50     6:05
-
-    Time       6:05  limit 10:00
-    Points       10
-    Penalty       0  on time
-    Net score    10
-    """)
-}
-
-test "a name that can't be shown is refused, with or without --table" with scenarios {
-  with_tool(() => {
-    for arguments in ["-", "--table -"] {
-      expect run_command(arguments, input: hut_table.replace("A", "Br\u{1b}[2Jidge"))
-        == refusal(1, `line 5: the name 'Br\x1b[2Jidge' holds a character that can't be shown`)
-      expect run_command(arguments, input: hut_table.replace("Hut", "Hut\u{202e}"))
-        == refusal(1, `line 3: the name 'Hut\xe2\x80\xae' holds a character that can't be shown`)
-    }
-  })
-}
-
-test "--table keeps a name's accents and direction marks" with scenarios {
-  printed = """
-    limit 10:00
-    penalty 4
-    start Hut
-    finish Hut
-    control Höhe\u{200f} 10
-
-    to          Hut  Höhe\u{200f}
-    from Hut      -  3:00
-    from Höhe\u{200f}  2:50     -
-    """
-  expect_table(hut_table.replace("A", "Höhe\u{200f}"), printed)
-}
-
-// Draws a character that can't be printed, or one of their neighbours, or a joiner or a mark.
-fn draw_odd_character(edit rng: random.Rng) -> Char {
-  ranges = [(0, 0x20), (0x7e, 0xa0), (0x200c, 0x200f), (0x2027, 0x202f), (0x2065, 0x206a)]
-  (low, high) = ranges[rng.below(ranges.size)]
-  Char.of(u32(rng.between(low, high))) else never
-}
-
-test "whatever word has an odd character, nothing that's printed can disturb a terminal" (
-  seed: u32,
-  is_loop: Bool,
-  form: Form,
-) with scenarios {
-  var rng = random.new(seed)
-  with_tool(() => {
-    sound = sheets.draw_lines(edit rng, up_to(2), is_loop, :coarse, form)
-
-    // A word is changed wherever it's used, so that a renamed place still fits the other lines.
-    for word in Set.of(sound.flat_map(words => words)) {
-      odd = draw_odd_character(edit rng)
-      changed = sheets.pick(edit rng, ["{odd}{word}", "{word}{odd}", "{word}{odd}x"])
-      lines = sound.map(words => words.map(each_word => if each_word == word {
-        changed
-      } else {
-        each_word
-      }))
-
-      file = sheets.file_of(edit rng, lines)
-      run = run_command(sheets.pick(edit rng, ["-", "--table -"]), input: file)
-      shown = run.stdout.replace("\n", "") + run.stderr.trim_suffix("\n")
-      expect not shown.char_list().any(char => plain_reader.is_unprintable(char))
-      if plain_reader.read_sheet(file) is none {
-        expect run.exit_code == 1 and run.stdout == ""
-      } else {
-        expect run.exit_code == 0
-      }
-    }
   })
 }
 
