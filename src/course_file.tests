@@ -1,7 +1,18 @@
+// The tests of a file's layout, settings, controls and table, and of damaged files. The helpers are
+// also used by the tests of maps, paces, punches and odd characters.
 import random
 import ./plain_reader
 import ./samples { hill_course, hill_map, hill_table }
 import ./sheets { Form, Scale, Sheet, file_of, pick, up_to }
+
+// Each of these spoils any file, wherever it's made.
+type Slip = lost_line | repeated_line | lost_word | extra_word | wrong_keyword
+
+const odd_words: List<Text> = [
+  "", "#", "-", "x", "0", "007", "-1", "+1", "1.5", "1e3", "1_0", "999999999", "1000000000", "0:00",
+  "0:00:00", "0:01", "0:1", "0:60", "0:60:00", "-0:01", "277777:46:39", "277777:46:40",
+  "999", "1000", "9999999", "-9999999", "10000000", "-10000000", "-0", "~1:00",
+]
 
 pub fn sheet_of(plan: Plan, runner_pace: Pace? = none) -> Sheet {
   course = plan.course_at(runner_pace)
@@ -111,76 +122,6 @@ test "mistakes in the table are refused" {
     == "8: the time from 'top' to itself has to be - or 0:00"
 }
 
-test "a map's legs are estimated, except in the directions that were timed" {
-  plan = parse(each(hill_map, hill_map.lines().reversed().join("\n")))
-  expect plan.names == ["top", "S", "F"] and plan.pace == 420
-  expect plan.legs == [
-    [:estimated(0), :estimated(500), :given(540)],
-    [:estimated(800), :estimated(0), :given(0)],
-    [:estimated(550), :estimated(400), :estimated(0)],
-  ]
-}
-
-fn map_mistake_after(before: Str, after: Str) -> Text { mistake_after(before, after, hill_map) }
-
-test "a map needs one pace and one climb" {
-  expect map_mistake_after("pace 7:00", "") == "there's no line 'pace TIME'"
-  expect map_mistake_after("climb 10", "") == "there's no line 'climb METRES'"
-  expect map_mistake_after("climb 10", "climb") == "7: expected 'climb METRES'"
-  expect map_mistake_after("climb 10", "climb 10\nclimb 10") == "8: this is a second 'climb' line"
-  expect map_mistake_after("climb 10", each("climb 0", "climb 999")) == "accepted"
-  word = each("1000", "-1", "+1", "7.5")
-  expect map_mistake_after("climb 10", "climb {word}")
-    == "7: '{word}' isn't a whole number from 0 to 999"
-}
-
-test "mistakes in the positions are refused" {
-  expect map_mistake_after("at F", "# at F") == "there's no 'at' line for 'F'"
-  expect map_mistake_after("at F", "at S") == "10: this is a second 'at' line for 'S'"
-  expect map_mistake_after("at F", "at G") == "10: 'G' isn't the start, the finish or a control"
-  expect map_mistake_after(" 25", "") == "9: expected 'at NAME EAST NORTH HEIGHT'"
-  expect map_mistake_after("-300 400 25", "-9999999 9999999 -0") == "accepted"
-  word = each("10000000", "-10000000", "+1", "--1", "-", "1.5", "1,000", "99999999999999999999")
-  expect map_mistake_after(each("-300", "400", "25"), word)
-    == "9: '{word}' isn't a whole number of metres from -9999999 to 9999999"
-}
-
-test "mistakes in the timed legs are refused" {
-  expect map_mistake_after("leg S F", "leg F top") == "accepted"
-  expect map_mistake_after("leg S F", "leg top F")
-    == "12: this is a second 'leg' line from 'top' to 'F'"
-  expect map_mistake_after("leg S F", "leg S S") == "12: there can't be a leg from 'S' to itself"
-  expect map_mistake_after("leg S F", each("leg G F", "leg S G"))
-    == "12: 'G' isn't the start, the finish or a control"
-  expect map_mistake_after("leg S F", "leg S") == "12: expected 'leg NAME NAME TIME'"
-  expect map_mistake_after("9:00", "9")
-    == "11: '9' isn't a time such as 4:05 or 1:30:00, up to 277777:46:39"
-}
-
-test "a file can't have both a map and a table" {
-  (keyword, rest) = each(("climb", "10"), ("at", "S 0 0 0"), ("leg", "S F 1:00"))
-  expect mistake_after("6:30 0:00", "6:30 0:00\n{keyword} {rest}")
-    == "6: a map can't have a 'to' line, and the '{keyword}' on line 10 makes this file a map"
-  expect map_mistake_after("leg S F 0:00", "from S - 6:00 1:00")
-    == "12: a map can't have a 'from' line, and the 'climb' on line 7 makes this file a map"
-}
-
-test "a drawn map is accepted, and gets the plain reader's legs at any pace" (
-  seed: u32,
-  is_loop: Bool,
-  scale: Scale,
-) {
-  var rng = random.new(seed)
-  for count in sheets.every_size {
-    file = sheets.draw_file(edit rng, count, is_loop, scale, :map)
-    expect sheet_of(parse(file)) == plain_reader.read_sheet(file)
-
-    for pace in [rng.between(1, 100), sheets.draw_pace(edit rng, scale)] {
-      expect read_or_refuse(file, pace) == plain_reader.read_sheet(file, pace)
-    }
-  }
-}
-
 test "a file with a damaged byte is refused, or read just as it stands" (
   position: u16,
   new_byte: u8?,
@@ -191,9 +132,6 @@ test "a file with a damaged byte is refused, or read just as it stands" (
   file = bytes.utf8_lossy()
   expect read_or_refuse(file) == plain_reader.read_sheet(file)
 }
-
-// Each of these spoils any file, wherever it's made.
-type Slip = lost_line | repeated_line | lost_word | extra_word | wrong_keyword
 
 test "a line or a word too few or too many is refused, and a bad line is named" (
   seed: u32,
@@ -228,12 +166,6 @@ test "a line or a word too few or too many is refused, and a bad line is named" 
     panic("this file was accepted:\n{file}")
   }
 }
-
-const odd_words: List<Text> = [
-  "", "#", "-", "x", "0", "007", "-1", "+1", "1.5", "1e3", "1_0", "999999999", "1000000000", "0:00",
-  "0:00:00", "0:01", "0:1", "0:60", "0:60:00", "-0:01", "277777:46:39", "277777:46:40",
-  "999", "1000", "9999999", "-9999999", "10000000", "-10000000", "-0", "~1:00",
-]
 
 test "a file with any word replaced is refused, or read just as it stands" (
   seed: u32,

@@ -4,7 +4,7 @@ import server/scenarios { CommandResult, run_command, start_command }
 import ./model
 import ./plain_reader { words_of }
 import ./replays
-import ./samples { spur, summit_map }
+import ./samples { spur }
 import ./sheets { Scale, Sheet, up_to }
 
 // The machine has one course file, called spur.
@@ -151,53 +151,6 @@ test "the count of started minutes has commas, and points have none" with scenar
     """)
 }
 
-test "a map's estimates are marked, and a leg that was timed isn't" with scenarios {
-  expect_report(summit_map, """
-    Place      Leg  Arrival  Points
-    Start              0:00
-    Bridge   ~3:30     3:30      10
-    Marsh    ~4:23     7:53      20
-    Summit  ~11:29    19:22      50
-    Finish    6:40    26:02
-
-    Time       26:02  limit 25:00
-    Points        80
-    Penalty        6  1:02 late: 2 started minutes at 3
-    Net score     74
-    """)
-}
-
-test "a route goes round by estimates where the timed leg is slower" with scenarios {
-  course = """
-    leg 32 Hut 20:00
-    leg Hut 32 20:00
-    penalty 5
-    pace 6:00
-    limit 15:00
-    control 31 20
-    at 32 512000 6700900 7
-    climb 8
-    control 32 40
-    start Hut
-    at Hut 512000 6700000 -3
-    at 31 512301 6700402 12
-    finish Hut
-    """
-  expect_report(course, """
-    Place    Leg  Arrival  Points
-    Hut              0:00
-    31     ~3:44     3:44      20
-    32     ~3:30     7:14      40
-    31     ~3:44    10:58       0  already scored
-    Hut    ~3:01    13:59
-
-    Time       13:59  limit 15:00
-    Points        60
-    Penalty        0  on time
-    Net score     60
-    """)
-}
-
 fn expect_best(run: CommandResult, sheet: Sheet) {
   expect run.exit_code == 0 and run.stderr == ""
 
@@ -243,54 +196,6 @@ test "what can't be read gets a message, an exit code and no route" with scenari
     expect run_command("-", input: "\nlimit") == refusal(1, "line 2: expected 'limit TIME'")
     scenarios.write_file("binary", [u8(0xff)])
     expect run_command("binary") == refusal(1, "the course isn't UTF-8 text")
-  })
-}
-
-test "a map is refused if a place isn't on it" with scenarios {
-  with_tool(() => {
-    expect run_command("-", input: summit_map.replace("at Marsh -250 700 90\n", ""))
-      == refusal(1, "there's no 'at' line for 'Marsh'")
-  })
-}
-
-test "a slow timed leg is no obstacle, until it's timed from nearby too" with scenarios {
-  river = summit_map + "\nleg Start Bridge 9:00"
-  expect_report(river, """
-    Place      Leg  Arrival  Points
-    Start              0:00
-    Finish   ~0:56     0:56          run past
-    Bridge   ~3:27     4:23      10
-    Marsh    ~4:23     8:46      20
-    Summit  ~11:29    20:15      50
-    Finish    6:40    26:55
-
-    Time       26:55  limit 25:00
-    Points        80
-    Penalty        6  1:55 late: 2 started minutes at 3
-    Net score     74
-    """)
-
-  // Now the route only goes by the finish to beat the timed leg to Marsh.
-  expect_report(river + "\nleg Finish Bridge 9:00", """
-    Place      Leg  Arrival  Points
-    Start              0:00
-    Finish   ~0:56     0:56          run past
-    Marsh    ~5:48     6:44      20
-    Summit  ~11:29    18:13      50
-    Bridge   ~5:21    23:34      10
-    Finish   ~3:57    27:31
-
-    Time       27:31  limit 25:00
-    Points        80
-    Penalty        9  2:31 late: 3 started minutes at 3
-    Net score     71
-    """)
-}
-
-test "a map that has lost its leg lines is solved by estimates alone" with scenarios {
-  with_tool(() => {
-    expect run_command("-", input: summit_map.cut_text("leg ").0).stdout
-      .ends_with("Net score     77\n")
   })
 }
 
