@@ -1,7 +1,7 @@
 // Chooses the best route.
-import ./closed_controls { avoids, best_avoiding, wins_open_ties }
+import ./search/closed_controls { avoids, best_avoiding, wins_open_ties }
 import ./course { Course, max_best_seconds }
-import ./detours
+import ./search/detours
 import ./race { finish_time, is_best, is_route, needs_every_stop, ties, wins_every_tie }
 import ./scoring
 

@@ -3,8 +3,8 @@
 import ./control_sets {
   Control, ControlSet, has, set_count, size_of, total_punching, visits_all, without,
 }
-import ./course { Course, max_controls, max_number, max_places }
-import ./race { are_places, end_of, finish_time, is_route, leads, leg_time, running_time }
+import ../course { Course, max_controls, max_number, max_places }
+import ../race { are_places, end_of, finish_time, is_route, leads, leg_time, running_time }
 import ./ways {
   Way, are_quickest, can_pass, can_run, can_run_on, can_run_way, no_way_is_quicker, is_clear,
   is_way, quickest_from, quickest_ways,

@@ -1,5 +1,5 @@
-import ./course { Seconds }
-import ./samples { course_of }
+import ../course { Seconds }
+import ../samples { course_of }
 
 test "a closed control is neither scored nor passed" {
   // A one-way loop leads past the three controls. The first is worth nothing.

@@ -1,4 +1,4 @@
-import ./samples { course_of }
+import ../samples { course_of }
 
 test "a detour is kept if it scores or is quicker" {
   expect drop_needless(one_control(0, 20), [0, 2]) == [2]

@@ -1,7 +1,7 @@
 // A set of controls is a number, whose bit c is 1 if it has control c. So the sets of n controls
 // are the numbers below 2^n, and each comes after all of its subsets.
-import ./course { Course, max_controls, max_number }
-import ./race { points_of, punching_time }
+import ../course { Course, max_controls, max_number }
+import ../race { points_of, punching_time }
 
 pub type ControlSet = Int where 0 <= it < 1 << max_controls
 pub type Control = Int where 0 <= it < max_controls

@@ -1,9 +1,9 @@
 // Finds the best route when some controls are closed, by searching a smaller course. That has only
 // the open places, and a control that's worth 0 is a plain place in it. Each control that's closed
 // or worth 0 halves the search.
-import ./course { Course, Leg, max_best_seconds, max_controls, max_places }
+import ../course { Course, Leg, max_best_seconds, max_controls, max_places }
 import ./outcomes
-import ./race {
+import ../race {
   are_places, finish_time, is_as_good, is_matched, is_route, net_score, points_of, punching_time,
   ties,
 }

@@ -1,8 +1,8 @@
 // Takes the direct leg wherever a route's detour gains nothing. Each way between two places already
 // does, but a route that's joined from ways may go back to a control that it has passed.
-import ./course { Course, max_best_seconds, max_number }
-import ./race { can_skip, end_of, finish_time, is_route, needs_every_stop, running_time, ties }
-import ./scoring
+import ../course { Course, max_best_seconds, max_number }
+import ../race { can_skip, end_of, finish_time, is_route, needs_every_stop, running_time, ties }
+import ../scoring
 
 pub fn drop_needless(course: Course, stops: [Int]) -> List<Int> {
   proved require is_route(course, stops), finish_time(course, stops) <= max_best_seconds

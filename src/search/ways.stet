@@ -2,8 +2,8 @@
 // past a third place may avoid a cliff. A way is running time alone, so it keeps clear of any
 // control where the runner would have to stop, and depends on which are already punched.
 import ./control_sets { ControlSet, has }
-import ./course { Course, Seconds }
-import ./race { are_places, end_of, leads, leg_time, running_time }
+import ../course { Course, Seconds }
+import ../race { are_places, end_of, leads, leg_time, running_time }
 
 pub data Way { stops: List<Int>, seconds: Seconds }
 

@@ -1,4 +1,4 @@
-import ./samples { course_of }
+import ../samples { course_of }
 
 fn ways_of(legs: List<List<Seconds>>) -> List<List<Way>> {
   quickest_ways(course_of(List.filled(legs.size - 1, 10), legs, 600, 1))

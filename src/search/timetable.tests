@@ -1,4 +1,4 @@
-import ./samples { course_of }
+import ../samples { course_of }
 
 test "a loop is run in its quicker direction" {
   // Going round by rising numbers takes 10 seconds a leg, and by falling numbers 9.

@@ -1,10 +1,10 @@
 // Compares the outcomes of all the sets of controls.
 import ./control_sets { ControlSet, has, set_count, total_value, visited_by }
-import ./course { Course, max_best_seconds }
-import ./race {
+import ../course { Course, max_best_seconds }
+import ../race {
   finish_time, is_as_good, is_best, is_route, net_score, ties, wins_every_tie, wins_tie,
 }
-import ./scoring { penalty }
+import ../scoring { penalty }
 import ./timetable { Timetable }
 
 // A set of controls is best run as quickly as possible, so it's enough to compare the quickest
