@@ -1,5 +1,7 @@
 // Finds the least time in which a runner can visit each set of controls, by Held and Karp's method.
 // Whichever control comes last, the ones before it are a smaller set, whose time is already known.
+part timetable/shortcuts, timetable/bound, timetable/tracing
+
 import ./control_sets {
   Control, ControlSet, has, set_count, size_of, total_punching, visits_all, without,
 }
@@ -153,99 +155,6 @@ proof fn least_is_reached(course: Course, ways: [List<Way>], earlier: [Row], row
   }
 }
 
-// The ways keep clear of the controls that score, but those of the set are now free to pass. So
-// this goes on from each of them, until that improves no time.
-fn pass_again(course: Course, ways: [List<Way>], rows: [Row], set: ControlSet, edit row: Row) {
-  proved require are_quickest(course, ways), rows.size == set, is_draft(course, rows, row)
-  claim is_draft(course, rows, row) and is_settled(course, set, row)
-  claim every place in 0..course.names.size { row[place] <= (old row)[place] }
-  claim terminates
-
-  loop {
-    invariant is_draft(course, rows, row)
-    invariant every place in 0..course.names.size { row[place] <= (old row)[place] }
-    decreases total_time(course, row)
-
-    before = row
-    for via in 0..course.values.size {
-      invariant is_draft(course, rows, row)
-      invariant every place in 0..course.names.size { row[place] <= before[place] }
-      invariant every passed in 0..via {
-        every place in 0..course.names.size {
-          if has(set, passed) {
-            row[place] <= before[passed] + leg_time(course, passed, place)
-          }
-        }
-      }
-
-      if has(set, via) {
-        spec draft = row
-        lower_to(edit row, row[via], ways[via])
-        proof stays_a_draft(course, ways, rows, via, draft, row)
-      }
-    }
-
-    if row == before { return }
-    proof total_falls(course, before, row)
-  }
-}
-
-spec fn total_time(course: Course, row: Row) -> Int {
-  range_list(0, course.names.size).sum(place => row[place])
-}
-
-proof fn total_falls(course: Course, before: Row, row: Row) {
-  require row != before, every place in 0..course.names.size { 0 <= row[place] <= before[place] }
-  require every place in course.names.size..max_places { row[place] == before[place] }
-  claim 0 <= total_time(course, row) < total_time(course, before)
-}
-
-proof fn stays_a_draft(
-  course: Course,
-  ways: [List<Way>],
-  earlier: [Row],
-  via: Int,
-  before: Row,
-  row: Row,
-) {
-  spec set = earlier.size
-
-  require are_quickest(course, ways), is_draft(course, earlier, before)
-  require set < set_count(course), course.is_control(via), has(set, via)
-  require every place in 0..course.names.size {
-    row[place] == min(before[place], before[via] + ways[via][place].seconds)
-  }
-
-  claim is_draft(course, earlier, row)
-
-  prove every place in 0..course.names.size {
-    is_reached(course, earlier, place, before[via] + ways[via][place].seconds)
-  } by {
-    prove every last in 0..course.values.size {
-      if has(set, last)
-          and can_run(course, set, last, via, before[via] - earlier[without(set, last)][last]) {
-        can_run(
-          course,
-          set,
-          last,
-          place,
-          before[via] - earlier[without(set, last)][last] + ways[via][place].seconds,
-        )
-      }
-    } by {
-      can_run_on(
-        course,
-        set,
-        last,
-        via,
-        before[via] - earlier[without(set, last)][last],
-        place,
-        ways[via][place],
-      )
-    }
-  }
-}
-
 // Lowers each time to that of a runner who is at a control after `reached`, and takes its way
 // there.
 fn lower_to(edit row: Row, reached: Int, onward: [Way]) {
@@ -261,110 +170,4 @@ pub fn Timetable.least_time(self, set: ControlSet) -> Int {
   require set < set_count(@course)
 
   @rows[set][@course.finish] + total_punching(@course, set)
-}
-
-// No route that visits just this set is quicker than the table says.
-pub proof fn Timetable.is_unbeaten(self, set: ControlSet, stops: [Int]) {
-  require is_route(@course, stops), set == control_sets.visited_by(stops, @course.values.size)
-  claim @least_time(set) <= finish_time(@course, stops)
-
-  never_ahead(self, set, stops)
-
-  // Its running is no quicker than the table's, and its punches are the same.
-  control_sets.punches_its_set(@course, stops, set)
-}
-
-// Wherever a runner goes, they're never ahead of the table.
-proof fn never_ahead(times: Timetable, set: ControlSet, stops: [Int]) {
-  spec course = times.course
-
-  require set < set_count(course), are_places(course, stops), visits_all(stops, set)
-  require is_clear(course, set, stops)
-
-  claim times.rows[set][end_of(course.start, stops)] <= running_time(course, course.start, stops)
-
-  decreases stops.size
-
-  if stops.last() is some(place) {
-    earlier = stops[..stops.size - 1]
-    via = end_of(course.start, earlier)
-    if place < course.values.size and has(set, place) and not earlier.has(place) {
-      never_ahead(times, without(set, place), earlier)
-      no_shortcut(times, without(set, place), via, place)
-      prove is_row(course, times.ways, times.rows[..set], times.rows[set])
-    } else {
-      never_ahead(times, set, earlier)
-      no_shortcut(times, set, via, place)  // This leg adds no control to the set.
-    }
-  }
-}
-
-// One more leg can't improve on the table.
-proof fn no_shortcut(times: Timetable, set: ControlSet, via: Int, place: Int) {
-  require set < set_count(times.course), times.course.is_place(via), times.course.is_place(place)
-  require can_pass(times.course, set, via)
-  claim times.rows[set][place] <= times.rows[set][via] + leg_time(times.course, via, place)
-}
-
-// A route that takes in every control of the set, in the least time.
-pub fn Timetable.route(self, set: ControlSet) -> List<Int> {
-  require set < set_count(@course)
-  claim is_route(@course, result) and visits_all(result, set)
-  claim finish_time(@course, result) == @least_time(set)
-
-  route = @route_to(set, @course.finish)
-  proof never_ahead(self, set, route)
-  proof control_sets.punches_its_set(@course, route, set)
-  route
-}
-
-fn Timetable.route_to(self, set: ControlSet, place: Int) -> List<Int> {
-  require set < set_count(@course), @course.is_place(place)
-  claim leads(@course, @course.start, result, place) and visits_all(result, set)
-  claim is_clear(@course, set, result)
-  claim running_time(@course, @course.start, result) <= @rows[set][place]
-  claim terminates
-  decreases size_of(set)  // So the calls go at most 19 deep.
-
-  if set == 0 { return @ways[@course.start][place].stops }
-  (last, way) = @last_way(set, place)
-  earlier = @route_to(without(set, last), last)
-  proof race.times_add_up(@course, @course.start, earlier, way.stops)
-  earlier + way.stops
-}
-
-// Finds the control that gave `rows[set][place]` its time, and the way on from there.
-fn Timetable.last_way(self, set: ControlSet, place: Int) -> (Control, Way) {
-  proved require set < set_count(@course), @course.is_place(place)
-  proved require is_reached(@course, @rows[..set], place, @rows[set][place])
-  claim @course.is_control(result.0) and has(set, result.0)
-  claim is_way(@course, set, result.0, place, result.1)
-  claim @rows[without(set, result.0)][result.0] + result.1.seconds <= @rows[set][place]
-  claim never panics
-
-  for last in reverse 0..@course.values.size {
-    invariant every later in last..@course.values.size {
-      if has(set, later) {
-        not can_run(
-          @course,
-          set,
-          later,
-          place,
-          @rows[set][place] - @rows[without(set, later)][later],
-        )
-      }
-    }
-
-    if not has(set, last) { continue }
-    onward = quickest_from(@course, set, last)
-    spare = @rows[set][place] - @rows[without(set, last)][last]
-    if onward[place].seconds <= spare { return (last, onward[place]) }
-    prove not can_run(@course, set, last, place, spare) by {
-      if can_run(@course, set, last, place, spare) {
-        no_way_is_quicker(@course, set, last, onward, place, spare)
-      }
-    }
-  }
-
-  panic("each time in the table comes from one of its set's controls")
 }

@@ -1,0 +1,95 @@
+// Improves a row by the ways that pass a control of its set again, which takes no second punch.
+part of timetable
+
+// The ways keep clear of the controls that score, but those of the set are now free to pass. So
+// this goes on from each of them, until that improves no time.
+fn pass_again(course: Course, ways: [List<Way>], rows: [Row], set: ControlSet, edit row: Row) {
+  proved require are_quickest(course, ways), rows.size == set, is_draft(course, rows, row)
+  claim is_draft(course, rows, row) and is_settled(course, set, row)
+  claim every place in 0..course.names.size { row[place] <= (old row)[place] }
+  claim terminates
+
+  loop {
+    invariant is_draft(course, rows, row)
+    invariant every place in 0..course.names.size { row[place] <= (old row)[place] }
+    decreases total_time(course, row)
+
+    before = row
+    for via in 0..course.values.size {
+      invariant is_draft(course, rows, row)
+      invariant every place in 0..course.names.size { row[place] <= before[place] }
+      invariant every passed in 0..via {
+        every place in 0..course.names.size {
+          if has(set, passed) {
+            row[place] <= before[passed] + leg_time(course, passed, place)
+          }
+        }
+      }
+
+      if has(set, via) {
+        spec draft = row
+        lower_to(edit row, row[via], ways[via])
+        proof stays_a_draft(course, ways, rows, via, draft, row)
+      }
+    }
+
+    if row == before { return }
+    proof total_falls(course, before, row)
+  }
+}
+
+spec fn total_time(course: Course, row: Row) -> Int {
+  range_list(0, course.names.size).sum(place => row[place])
+}
+
+proof fn total_falls(course: Course, before: Row, row: Row) {
+  require row != before, every place in 0..course.names.size { 0 <= row[place] <= before[place] }
+  require every place in course.names.size..max_places { row[place] == before[place] }
+  claim 0 <= total_time(course, row) < total_time(course, before)
+}
+
+proof fn stays_a_draft(
+  course: Course,
+  ways: [List<Way>],
+  earlier: [Row],
+  via: Int,
+  before: Row,
+  row: Row,
+) {
+  spec set = earlier.size
+
+  require are_quickest(course, ways), is_draft(course, earlier, before)
+  require set < set_count(course), course.is_control(via), has(set, via)
+  require every place in 0..course.names.size {
+    row[place] == min(before[place], before[via] + ways[via][place].seconds)
+  }
+
+  claim is_draft(course, earlier, row)
+
+  prove every place in 0..course.names.size {
+    is_reached(course, earlier, place, before[via] + ways[via][place].seconds)
+  } by {
+    prove every last in 0..course.values.size {
+      if has(set, last)
+          and can_run(course, set, last, via, before[via] - earlier[without(set, last)][last]) {
+        can_run(
+          course,
+          set,
+          last,
+          place,
+          before[via] - earlier[without(set, last)][last] + ways[via][place].seconds,
+        )
+      }
+    } by {
+      can_run_on(
+        course,
+        set,
+        last,
+        via,
+        before[via] - earlier[without(set, last)][last],
+        place,
+        ways[via][place],
+      )
+    }
+  }
+}
