@@ -9,7 +9,7 @@ import ../course { Course, max_controls, max_number, max_places }
 import ../race { are_places, end_of, finish_time, is_route, leads, leg_time, running_time }
 import ./ways {
   Way, are_quickest, can_pass, can_run, can_run_on, can_run_way, no_way_is_quicker, is_clear,
-  is_way, quickest_from, quickest_ways,
+  is_way, nothing_punched, quickest_from, quickest_ways,
 }
 
 type Row = [Int; max_places]
@@ -32,7 +32,7 @@ spec fn is_row(course: Course, ways: [List<Way>], earlier: [Row], row: Row) -> B
   if not (are_quickest(course, ways) and set < set_count(course)) { return false }
   is_settled(course, set, row) and every place in 0..course.names.size {
     0 <= row[place] <= (size_of(set) + 1) * max_number
-      and if set == 0 {
+      and if set == nothing_punched {
         row[place] == ways[course.start][place].seconds
       } else {
         is_reached(course, earlier, place, row[place])
@@ -59,6 +59,13 @@ spec fn is_reached(course: Course, earlier: [Row], place: Int, seconds: Int) -> 
   set < set_count(course) and any last in 0..course.values.size {
     has(set, last)
       and can_run(course, set, last, place, seconds - earlier[without(set, last)][last])
+  }
+}
+
+// Each time in the row can really be run, though it may not be the least.
+spec fn are_reached(course: Course, earlier: [Row], row: Row) -> Bool {
+  every place in 0..course.names.size {
+    0 <= row[place] <= max_places * max_number and is_reached(course, earlier, place, row[place])
   }
 }
 
@@ -105,6 +112,23 @@ fn next_row(course: Course, ways: [List<Way>], rows: [Row], set: ControlSet) -> 
   proved require are_rows(course, ways, rows)
   claim is_row(course, ways, rows, result)
 
+  var row = row_by_ways(course, ways, rows, set)
+  shorten_past_punched(course, ways, rows, set, edit row)
+  row
+}
+
+// Tries each control of the set as the last, and goes on from it by one of `ways`. Those are for a
+// runner who has punched nothing, so they miss any shortcut past a control that takes time to
+// punch.
+fn row_by_ways(course: Course, ways: [List<Way>], rows: [Row], set: ControlSet) -> Row {
+  proved require are_quickest(course, ways), 0 < set < set_count(course), rows.size == set
+  proved require are_rows(course, ways, rows)
+  claim are_reached(course, rows, result) and is_settled(course, nothing_punched, result)
+  claim every place in 0..course.names.size {
+    is_least(ways, rows, place, course.values.size, result[place])
+      and result[place] <= (size_of(set) + 1) * max_number
+  }
+
   var row: Row = [Int.max_value(); max_places]
   for last in 0..course.values.size {
     invariant every place in 0..course.names.size {
@@ -123,18 +147,7 @@ fn next_row(course: Course, ways: [List<Way>], rows: [Row], set: ControlSet) -> 
   }
 
   proof least_is_reached(course, ways, rows, row)
-
-  // If punching takes no time, the ways already pass any control that helps.
-  if course.punch_takes_time() { pass_again(course, ways, rows, set, edit row) }
   row
-}
-
-// Each time can really be run, and only a way past a control that takes time to punch could beat
-// it.
-spec fn is_draft(course: Course, earlier: [Row], row: Row) -> Bool {
-  is_settled(course, 0, row) and every place in 0..course.names.size {
-    0 <= row[place] <= max_places * max_number and is_reached(course, earlier, place, row[place])
-  }
 }
 
 proof fn least_is_reached(course: Course, ways: [List<Way>], earlier: [Row], row: Row) {
@@ -144,7 +157,7 @@ proof fn least_is_reached(course: Course, ways: [List<Way>], earlier: [Row], row
       and is_least(ways, earlier, place, course.values.size, row[place])
   }
 
-  claim is_draft(course, earlier, row)
+  claim are_reached(course, earlier, row) and is_settled(course, nothing_punched, row)
 
   prove every last in 0..course.values.size {
     every place in 0..course.names.size {

@@ -7,6 +7,8 @@ import ../race { are_places, end_of, leads, leg_time, running_time }
 
 pub data Way { stops: List<Int>, seconds: Seconds }
 
+pub const nothing_punched: ControlSet = 0
+
 // Whether a runner who has punched these controls loses no time at the place.
 pub fn can_pass(course: Course, punched: ControlSet, place: Int) -> Bool {
   course.punch_at(place) == 0 or has(punched, place)
@@ -47,7 +49,7 @@ pub spec fn are_quickest_from(
 
 pub spec fn are_quickest(course: Course, ways: [List<Way>]) -> Bool {
   ways.size == course.names.size
-    and every origin, row in ways { are_quickest_from(course, 0, origin, row) }
+    and every origin, row in ways { are_quickest_from(course, nothing_punched, origin, row) }
 }
 
 // Unlike a List in code, this has no limit on its size, so any two can be joined.
@@ -69,7 +71,7 @@ pub spec fn can_run(
 }
 
 pub proof fn can_run_way(course: Course, punched: ControlSet, origin: Int, place: Int, way: Way) {
-  require is_way(course, 0, origin, place, way)
+  require is_way(course, nothing_punched, origin, place, way)
   claim can_run(course, punched, origin, place, way.seconds)
 }
 
@@ -83,7 +85,7 @@ pub proof fn can_run_on(
   way: Way,
 ) {
   require can_run(course, punched, origin, via, seconds), can_pass(course, punched, via)
-  require is_way(course, 0, via, place, way)
+  require is_way(course, nothing_punched, via, place, way)
   claim can_run(course, punched, origin, place, seconds + way.seconds)
 
   prove every trail: Trail {
@@ -138,7 +140,7 @@ proof fn never_quicker(
 pub fn quickest_ways(course: Course) -> List<List<Way>> {
   claim are_quickest(course, result)
 
-  List.filled_by(course.names.size, origin => quickest_from(course, 0, origin))
+  List.filled_by(course.names.size, origin => quickest_from(course, nothing_punched, origin))
 }
 
 // This is Bellman and Ford's method. It begins with the direct legs, and only gives one up for a
@@ -169,7 +171,7 @@ spec fn total_time(ways: [Way]) -> Int { ways.sum(way => way.seconds) }
 
 fn direct_way(course: Course, origin: Int, place: Int) -> Way {
   require course.is_place(origin), course.is_place(place)
-  claim is_way(course, 0, origin, place, result)
+  claim is_way(course, nothing_punched, origin, place, result)
   claim if place == origin { result.seconds == 0 }
 
   if place == origin { return Way { stops: [], seconds: 0 } }

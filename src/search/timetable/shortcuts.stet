@@ -3,20 +3,31 @@ part of timetable
 
 // The ways keep clear of the controls that score, but those of the set are now free to pass. So
 // this goes on from each of them, until that improves no time.
-fn pass_again(course: Course, ways: [List<Way>], rows: [Row], set: ControlSet, edit row: Row) {
-  proved require are_quickest(course, ways), rows.size == set, is_draft(course, rows, row)
-  claim is_draft(course, rows, row) and is_settled(course, set, row)
+fn shorten_past_punched(
+  course: Course,
+  ways: [List<Way>],
+  rows: [Row],
+  set: ControlSet,
+  edit row: Row,
+) {
+  proved require are_quickest(course, ways), rows.size == set
+  proved require are_reached(course, rows, row) and is_settled(course, nothing_punched, row)
+  claim are_reached(course, rows, row) and is_settled(course, nothing_punched, row)
+  claim is_settled(course, set, row)
   claim every place in 0..course.names.size { row[place] <= (old row)[place] }
   claim terminates
 
+  // If punching takes no time, the ways already pass any control that helps.
+  if not course.punch_takes_time() { return }
+
   loop {
-    invariant is_draft(course, rows, row)
+    invariant are_reached(course, rows, row) and is_settled(course, nothing_punched, row)
     invariant every place in 0..course.names.size { row[place] <= (old row)[place] }
     decreases total_time(course, row)
 
     before = row
     for via in 0..course.values.size {
-      invariant is_draft(course, rows, row)
+      invariant are_reached(course, rows, row) and is_settled(course, nothing_punched, row)
       invariant every place in 0..course.names.size { row[place] <= before[place] }
       invariant every passed in 0..via {
         every place in 0..course.names.size {
@@ -27,9 +38,9 @@ fn pass_again(course: Course, ways: [List<Way>], rows: [Row], set: ControlSet, e
       }
 
       if has(set, via) {
-        spec draft = row
+        spec unshortened = row
         lower_to(edit row, row[via], ways[via])
-        proof stays_a_draft(course, ways, rows, via, draft, row)
+        proof shortcut_is_sound(course, ways, rows, via, unshortened, row)
       }
     }
 
@@ -48,7 +59,7 @@ proof fn total_falls(course: Course, before: Row, row: Row) {
   claim 0 <= total_time(course, row) < total_time(course, before)
 }
 
-proof fn stays_a_draft(
+proof fn shortcut_is_sound(
   course: Course,
   ways: [List<Way>],
   earlier: [Row],
@@ -58,13 +69,14 @@ proof fn stays_a_draft(
 ) {
   spec set = earlier.size
 
-  require are_quickest(course, ways), is_draft(course, earlier, before)
+  require are_quickest(course, ways)
+  require are_reached(course, earlier, before) and is_settled(course, nothing_punched, before)
   require set < set_count(course), course.is_control(via), has(set, via)
   require every place in 0..course.names.size {
     row[place] == min(before[place], before[via] + ways[via][place].seconds)
   }
 
-  claim is_draft(course, earlier, row)
+  claim are_reached(course, earlier, row) and is_settled(course, nothing_punched, row)
 
   prove every place in 0..course.names.size {
     is_reached(course, earlier, place, before[via] + ways[via][place].seconds)

@@ -21,7 +21,7 @@ fn Timetable.route_to(self, set: ControlSet, place: Int) -> List<Int> {
   claim terminates
   decreases size_of(set)  // So the calls go at most 19 deep.
 
-  if set == 0 { return @ways[@course.start][place].stops }
+  if set == nothing_punched { return @ways[@course.start][place].stops }
   (last, way) = @last_way(set, place)
   earlier = @route_to(without(set, last), last)
   proof race.times_add_up(@course, @course.start, earlier, way.stops)
