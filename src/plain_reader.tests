@@ -137,8 +137,8 @@ fn read_metres(word: Str) -> Int? {
 }
 
 // Multiplies, divides and rounds up. Returns none if that's too long for a leg.
-fn scaled(amount: Int, times: Int, over: Int) -> Int? {
-  product = i128(amount) * times
+fn scaled(amount: Int, factor: Int, over: Int) -> Int? {
+  product = i128(amount) * factor
   rounded = product / over + if product % over > 0 { 1 } else { 0 }
   in_range(try Int.of(rounded))
 }

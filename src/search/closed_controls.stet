@@ -37,57 +37,61 @@ pub fn best_avoiding(course: Course, closed: [Int]) -> List<Int> {
   claim wins_open_ties(course, result, closed)
   claim finish_time(course, result) <= max_best_seconds
 
-  part = open_part(course, closed)
-  stops = outcomes.route_of_best_set(part.course)
-  route = part.on_whole(stops)
-  proof same_result(course, part, stops, route)
+  smaller = smaller_course(course, closed)
+  stops = outcomes.route_of_best_set(smaller.course)
+  route = smaller.on_whole(stops)
+  proof same_result(course, smaller, stops, route)
   prove every other: List<Int> {
     if is_route(course, other) and avoids(other, closed) {
       is_as_good(course, route, other)
         and if ties(course, route, other) { wins_on_scoring(course, route, other) }
     }
   } by {
-    other_stops = other.map(place => part.places.find(place) else 0)
-    same_result(course, part, other_stops, other)
-    if ties(course, route, other) { same_winner(course, part, stops, route, other_stops, other) }
+    other_stops = other.map(place => smaller.places.find(place) else 0)
+    same_result(course, smaller, other_stops, other)
+    if ties(course, route, other) {
+      same_winner(course, smaller, stops, route, other_stops, other)
+    }
   }
 
   route
 }
 
 // Place p of the smaller course is `places[p]` of the whole.
-data Part { course: Course, places: List<Int> }
+data SmallerCourse { course: Course, places: List<Int> }
 
-spec fn is_part(whole: Course, part: Part) -> Bool {
-  places = part.places
-  places.size == part.course.names.size
+spec fn is_smaller_course(whole: Course, smaller: SmallerCourse) -> Bool {
+  places = smaller.places
+  places.size == smaller.course.names.size
     and are_places(whole, places)
     and places.all_distinct(place => place)
-    and places[part.course.start] == whole.start
-    and places[part.course.finish] == whole.finish
-    and part.course.limit == whole.limit
-    and part.course.penalty_per_minute == whole.penalty_per_minute
-    and part.course.punch == whole.punch
-    and every at, place in places { part.course.worth(at) == whole.worth(place) }
-    and every value in part.course.values { value > 0 }
-    and every later in 0..part.course.values.size {
+    and places[smaller.course.start] == whole.start
+    and places[smaller.course.finish] == whole.finish
+    and smaller.course.limit == whole.limit
+    and smaller.course.penalty_per_minute == whole.penalty_per_minute
+    and smaller.course.punch == whole.punch
+    and every at, place in places { smaller.course.worth(at) == whole.worth(place) }
+    and every value in smaller.course.values { value > 0 }
+    and every later in 0..smaller.course.values.size {
       every at in 0..later { places[at] < places[later] }
     }
     and every a in 0..places.size {
-      every b in 0..places.size { part.course.legs[a][b] == whole.legs[places[a]][places[b]] }
+      every b in 0..places.size {
+        smaller.course.legs[a][b] == whole.legs[places[a]][places[b]]
+      }
     }
 }
 
-fn open_part(whole: Course, closed: [Int]) -> Part {
+fn smaller_course(whole: Course, closed: [Int]) -> SmallerCourse {
   proved require every control in closed { whole.is_control(control) }
-  claim is_part(whole, result)
+  claim is_smaller_course(whole, result)
   claim every place in 0..whole.names.size { result.places.has(place) != closed.has(place) }
 
   controls = open_places(whole, closed, is_scoring: true)
   places = controls + open_places(whole, closed, is_scoring: false)
   proof pigeonhole_in_range(controls, place => place, 0, whole.values.size)
   proof pigeonhole_in_range(places, place => place, 0, whole.names.size)
-  Part { course: cut_down(whole, places, controls.size), places }
+  SmallerCourse { course: cut_down(whole, places, controls.size), places }
 }
 
 // The course of just these places, whose first `control_count` are its controls.
@@ -124,7 +128,7 @@ fn position(places: [Int], place: Int) -> Int {
   places.find(place) else panic("the place is in the list")
 }
 
-fn Part.on_whole(self, stops: [Int]) -> List<Int> {
+fn SmallerCourse.on_whole(self, stops: [Int]) -> List<Int> {
   proved require every stop in stops { 0 <= stop < @places.size }
   claim stands_for(self, stops, result)
   claim never panics
@@ -151,26 +155,26 @@ fn open_places(course: Course, closed: [Int], is_scoring: Bool) -> List<Int> {
 }
 
 // Whether `stops` on the smaller course is `route` on the whole.
-spec fn stands_for(part: Part, stops: [Int], route: [Int]) -> Bool {
+spec fn stands_for(smaller: SmallerCourse, stops: [Int], route: [Int]) -> Bool {
   stops.size == route.size and every at, stop in stops {
-    0 <= stop < part.places.size and route[at] == part.places[stop]
+    0 <= stop < smaller.places.size and route[at] == smaller.places[stop]
   }
 }
 
-proof fn same_result(whole: Course, part: Part, stops: [Int], route: [Int]) {
-  require is_part(whole, part), stands_for(part, stops, route)
-  claim is_route(part.course, stops) == is_route(whole, route)
-  claim punching_time(part.course, stops) == punching_time(whole, route)
-  claim finish_time(part.course, stops) == finish_time(whole, route)
-  claim points_of(part.course, stops) == points_of(whole, route)
-  claim net_score(part.course, stops) == net_score(whole, route)
+proof fn same_result(whole: Course, smaller: SmallerCourse, stops: [Int], route: [Int]) {
+  require is_smaller_course(whole, smaller), stands_for(smaller, stops, route)
+  claim is_route(smaller.course, stops) == is_route(whole, route)
+  claim punching_time(smaller.course, stops) == punching_time(whole, route)
+  claim finish_time(smaller.course, stops) == finish_time(whole, route)
+  claim points_of(smaller.course, stops) == points_of(whole, route)
+  claim net_score(smaller.course, stops) == net_score(whole, route)
 
   if stops.size > 0 {
     last = stops.size - 1
-    same_result(whole, part, stops[..last], route[..last])
-    race.one_more_stop(part.course, stops[..last], stops[last])
+    same_result(whole, smaller, stops[..last], route[..last])
+    race.one_more_stop(smaller.course, stops[..last], stops[last])
     race.one_more_stop(whole, route[..last], route[last])
-    race.one_more_punch(part.course, stops[..last], stops[last])
+    race.one_more_punch(smaller.course, stops[..last], stops[last])
     race.one_more_punch(whole, route[..last], route[last])
   }
 }
@@ -178,19 +182,23 @@ proof fn same_result(whole: Course, part: Part, stops: [Int], route: [Int]) {
 // The controls keep their order, so a tie goes the same way on both courses.
 proof fn same_winner(
   whole: Course,
-  part: Part,
+  smaller: SmallerCourse,
   stops: [Int],
   route: [Int],
   other_stops: [Int],
   other: [Int],
 ) {
-  require is_part(whole, part), stands_for(part, stops, route), stands_for(part, other_stops, other)
-  require race.wins_tie(part.course, stops, other_stops)
+  require is_smaller_course(whole, smaller),
+    stands_for(smaller, stops, route),
+    stands_for(smaller, other_stops, other)
+  require race.wins_tie(smaller.course, stops, other_stops)
   claim wins_on_scoring(whole, route, other)
 
-  prove every at, place in part.places {
+  prove every at, place in smaller.places {
     stops.has(at) == route.has(place) and other_stops.has(at) == other.has(place)
   }
 
-  prove every at in 0..part.course.values.size { is_matched(whole, route, other, part.places[at]) }
+  prove every at in 0..smaller.course.values.size {
+    is_matched(whole, route, other, smaller.places[at])
+  }
 }

@@ -4,11 +4,11 @@ import ../course { Course, max_controls, max_number }
 import ../race { points_of, punching_time }
 
 pub type ControlSet = Int where 0 <= it < 1 << max_controls
-pub type Control = Int where 0 <= it < max_controls
+pub type ControlNumber = Int where 0 <= it < max_controls
 
 pub fn set_count(course: Course) -> Int { 1 << course.values.size }
 
-pub fn has(set: ControlSet, control: Control) -> Bool { ((set >> control) & 1) == 1 }
+pub fn has(set: ControlSet, control: ControlNumber) -> Bool { ((set >> control) & 1) == 1 }
 
 pub spec fn size_of(set: ControlSet) -> Int {
   claim 0 <= result <= max_controls
@@ -16,7 +16,7 @@ pub spec fn size_of(set: ControlSet) -> Int {
   set.count_ones()
 }
 
-pub fn without(set: ControlSet, control: Control) -> ControlSet {
+pub fn without(set: ControlSet, control: ControlNumber) -> ControlSet {
   claim result <= set
   claim if has(set, control) { result < set and size_of(result) == size_of(set) - 1 }
   claim every other in 0..max_controls {
@@ -102,7 +102,7 @@ pub proof fn extra_control_scores_more(
   course: Course,
   stops: [Int],
   set: ControlSet,
-  extra: Control,
+  extra: ControlNumber,
 ) {
   require visits_all(stops, set), stops.has(extra), not has(set, extra), extra < course.values.size
   claim points_of(course, stops) >= value_of(course, set) + course.values[extra]
@@ -114,7 +114,7 @@ pub proof fn extra_control_scores_more(
 }
 
 // Of two sets, the one with the higher number has the last control on which they differ.
-pub proof fn higher_has_later(lower: ControlSet, higher: ControlSet, control: Control) {
+pub proof fn higher_has_later(lower: ControlSet, higher: ControlSet, control: ControlNumber) {
   require lower <= higher, has(lower, control), not has(higher, control)
   claim any later in control + 1..max_controls { has(higher, later) and not has(lower, later) }
 }

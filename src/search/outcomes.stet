@@ -14,17 +14,18 @@ pub fn route_of_best_set(course: Course) -> List<Int> {
   claim if course.values.all(value => value > 0) { wins_every_tie(course, result) }
   claim finish_time(course, result) <= max_best_seconds
 
-  times = Timetable.new(course)
-  set = best_set(times)
-  route = times.route(set)
+  timetable = Timetable.new(course)
+  set = best_set(timetable)
+  route = timetable.route(set)
   proof control_sets.scores_at_least(course, route, set)
   prove every other: List<Int> {
     if is_route(course, other) { is_as_good(course, route, other) }
   } by {
-    never_beats_its_set(times, other)
+    never_beats_its_set(timetable, other)
 
     // The other route's set was among those compared.
-    prove not outcome(times, visited_by(other, course.values.size)).beats(outcome(times, set))
+    prove not outcome(timetable, visited_by(other, course.values.size))
+      .beats(outcome(timetable, set))
   }
 
   prove every other: List<Int> {
@@ -34,30 +35,30 @@ pub fn route_of_best_set(course: Course) -> List<Int> {
       wins_tie(course, route, other)
     }
   } by {
-    lowest_set_wins(times, set, route, other)
+    lowest_set_wins(timetable, set, route, other)
   }
 
   route
 }
 
-spec fn is_first_best(times: Timetable, best: ControlSet) -> Bool {
-  best < set_count(times.course)
-    and every set in 0..set_count(times.course) {
-      not outcome(times, set).beats(outcome(times, best))
+spec fn is_first_best(timetable: Timetable, best: ControlSet) -> Bool {
+  best < set_count(timetable.course)
+    and every set in 0..set_count(timetable.course) {
+      not outcome(timetable, set).beats(outcome(timetable, best))
     }
-    and every set in 0..best { outcome(times, best).beats(outcome(times, set)) }
+    and every set in 0..best { outcome(timetable, best).beats(outcome(timetable, set)) }
 }
 
 // A full tie goes to the set with the lowest number.
-fn best_set(times: Timetable) -> ControlSet {
-  claim is_first_best(times, result)
+fn best_set(timetable: Timetable) -> ControlSet {
+  claim is_first_best(timetable, result)
 
-  var best = outcome(times, 0)
-  for set in 1..set_count(times.course) {
-    invariant best.set < set and best == outcome(times, best.set)
-    invariant every earlier in 0..set { not outcome(times, earlier).beats(best) }
+  var best = outcome(timetable, 0)
+  for set in 1..set_count(timetable.course) {
+    invariant best.set < set and best == outcome(timetable, best.set)
+    invariant every earlier in 0..set { not outcome(timetable, earlier).beats(best) }
 
-    other = outcome(times, set)
+    other = outcome(timetable, set)
     if other.beats(best) { best = other }
   }
 
@@ -66,29 +67,33 @@ fn best_set(times: Timetable) -> ControlSet {
 
 data Outcome { set: ControlSet, net: Int, seconds: Int }
 
-fn outcome(times: Timetable, set: ControlSet) -> Outcome {
-  require set < set_count(times.course)
+fn outcome(timetable: Timetable, set: ControlSet) -> Outcome {
+  require set < set_count(timetable.course)
 
-  seconds = times.least_time(set)
-  Outcome { set, net: total_value(times.course, set) - penalty(times.course, seconds), seconds }
+  seconds = timetable.least_time(set)
+  Outcome {
+    set,
+    net: total_value(timetable.course, set) - penalty(timetable.course, seconds),
+    seconds,
+  }
 }
 
 fn Outcome.beats(self, other: Outcome) -> Bool {
   @net > other.net or (@net == other.net and @seconds < other.seconds)
 }
 
-proof fn lowest_set_wins(times: Timetable, set: ControlSet, route: [Int], other: [Int]) {
-  spec course = times.course
+proof fn lowest_set_wins(timetable: Timetable, set: ControlSet, route: [Int], other: [Int]) {
+  spec course = timetable.course
 
   require every value in course.values { value > 0 }
-  require is_first_best(times, set), control_sets.visits_all(route, set)
-  require is_route(course, route), finish_time(course, route) == times.least_time(set)
+  require is_first_best(timetable, set), control_sets.visits_all(route, set)
+  require is_route(course, route), finish_time(course, route) == timetable.least_time(set)
   require is_route(course, other), ties(course, route, other)
 
   claim wins_tie(course, route, other)
 
   // The route passes no control outside its set, or it would beat the best outcome.
-  never_beats_its_set(times, route)
+  never_beats_its_set(timetable, route)
   control_sets.scores_at_least(course, route, set)
   prove every control in 0..course.values.size { route.has(control) == has(set, control) } by {
     if route.has(control) and not has(set, control) {
@@ -97,7 +102,7 @@ proof fn lowest_set_wins(times: Timetable, set: ControlSet, route: [Int], other:
   }
 
   visited = visited_by(other, course.values.size)
-  never_beats_its_set(times, other)
+  never_beats_its_set(timetable, other)
 
   // The other route's set is as good as the best, so it can't come before it.
   prove set <= visited
@@ -111,19 +116,19 @@ proof fn lowest_set_wins(times: Timetable, set: ControlSet, route: [Int], other:
 }
 
 // A route is no better than the outcome of the set that it visits.
-proof fn never_beats_its_set(times: Timetable, stops: [Int]) {
-  spec course = times.course
+proof fn never_beats_its_set(timetable: Timetable, stops: [Int]) {
+  spec course = timetable.course
   spec visited = visited_by(stops, course.values.size)
 
   require is_route(course, stops)
 
-  claim net_score(course, stops) <= outcome(times, visited).net
-  claim finish_time(course, stops) >= outcome(times, visited).seconds
+  claim net_score(course, stops) <= outcome(timetable, visited).net
+  claim finish_time(course, stops) >= outcome(timetable, visited).seconds
 
   // The route scores just what its set is worth.
   control_sets.scores_what_it_visits(course, stops)
-  times.is_unbeaten(visited, stops)
+  timetable.is_unbeaten(visited, stops)
 
   // The points are the same, and the route is no quicker, so its penalty is no smaller.
-  race.later_is_never_cheaper(course, times.least_time(visited), finish_time(course, stops))
+  race.later_is_never_cheaper(course, timetable.least_time(visited), finish_time(course, stops))
 }

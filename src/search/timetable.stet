@@ -3,7 +3,7 @@
 part timetable/shortcuts, timetable/bound, timetable/tracing
 
 import ./control_sets {
-  Control, ControlSet, has, set_count, size_of, total_punching, visits_all, without,
+  ControlNumber, ControlSet, has, set_count, size_of, total_punching, visits_all, without,
 }
 import ../course { Course, max_controls, max_number, max_places }
 import ../race { are_places, end_of, finish_time, is_route, leads, leg_time, running_time }
@@ -20,14 +20,14 @@ type Row = [Int; max_places]
 pub type Timetable { pub readonly course: Course, ways: List<List<Way>>, rows: List<Row> }
   claim are_quickest(@course, @ways)
   claim @rows.size == set_count(@course)
-  claim are_rows(@course, @ways, @rows)
+  claim are_right_rows(@course, @ways, @rows)
 
-spec fn are_rows(course: Course, ways: [List<Way>], rows: [Row]) -> Bool {
-  every set, row in rows { is_row(course, ways, rows[..set], row) }
+spec fn are_right_rows(course: Course, ways: [List<Way>], rows: [Row]) -> Bool {
+  every set, row in rows { is_right_row(course, ways, rows[..set], row) }
 }
 
 // Whether `row` is right for the set that comes after those of `earlier`.
-spec fn is_row(course: Course, ways: [List<Way>], earlier: [Row], row: Row) -> Bool {
+spec fn is_right_row(course: Course, ways: [List<Way>], earlier: [Row], row: Row) -> Bool {
   set = earlier.size
   if not (are_quickest(course, ways) and set < set_count(course)) { return false }
   is_settled(course, set, row) and every place in 0..course.names.size {
@@ -109,8 +109,8 @@ fn first_row(from_start: [Way]) -> Row {
 
 fn next_row(course: Course, ways: [List<Way>], rows: [Row], set: ControlSet) -> Row {
   proved require are_quickest(course, ways), 0 < set < set_count(course), rows.size == set
-  proved require are_rows(course, ways, rows)
-  claim is_row(course, ways, rows, result)
+  proved require are_right_rows(course, ways, rows)
+  claim is_right_row(course, ways, rows, result)
 
   var row = row_by_ways(course, ways, rows, set)
   shorten_past_punched(course, ways, rows, set, edit row)
@@ -122,7 +122,7 @@ fn next_row(course: Course, ways: [List<Way>], rows: [Row], set: ControlSet) -> 
 // punch.
 fn row_by_ways(course: Course, ways: [List<Way>], rows: [Row], set: ControlSet) -> Row {
   proved require are_quickest(course, ways), 0 < set < set_count(course), rows.size == set
-  proved require are_rows(course, ways, rows)
+  proved require are_right_rows(course, ways, rows)
   claim are_reached(course, rows, result) and is_settled(course, nothing_punched, result)
   claim every place in 0..course.names.size {
     is_least(ways, rows, place, course.values.size, result[place])

@@ -8,13 +8,13 @@ test "a loop is run in its quicker direction" {
     [15, 9, 0, 10],
     [10, 15, 9, 0],
   ]
-  times = Timetable.new(course_of([1, 1, 1], legs, 600, 1))
-  expect (times.least_time(0b111), times.route(0b111)) == (36, [2, 1, 0, 3])
-  expect (times.least_time(0b010), times.route(0b010)) == (30, [1, 3])
-  expect (times.least_time(0b000), times.route(0b000)) == (0, [])
+  timetable = Timetable.new(course_of([1, 1, 1], legs, 600, 1))
+  expect (timetable.least_time(0b111), timetable.route(0b111)) == (36, [2, 1, 0, 3])
+  expect (timetable.least_time(0b010), timetable.route(0b010)) == (30, [1, 3])
+  expect (timetable.least_time(0b000), timetable.route(0b000)) == (0, [])
 }
 
 test "a dead end is left by the control that leads to it" {
-  times = Timetable.new(course_of([1, 1], [[0, 20, 10], [30, 0, 900], [10, 900, 0]], 600, 1))
-  expect (times.least_time(0b11), times.route(0b11)) == (70, [0, 1, 0, 2])
+  timetable = Timetable.new(course_of([1, 1], [[0, 20, 10], [30, 0, 900], [10, 900, 0]], 600, 1))
+  expect (timetable.least_time(0b11), timetable.route(0b11)) == (70, [0, 1, 0, 2])
 }

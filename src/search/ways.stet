@@ -152,7 +152,7 @@ pub fn quickest_from(course: Course, punched: ControlSet, origin: Int) -> List<W
 
   var ways = List.filled_by(course.names.size, place => direct_way(course, origin, place))
   while take_shortcuts(course, punched, origin, edit ways) {
-    decreases total_time(ways)
+    decreases sum_of_ways(ways)
   }
 
   ways
@@ -167,7 +167,7 @@ spec fn are_ways_from(course: Course, punched: ControlSet, origin: Int, ways: [W
     }
 }
 
-spec fn total_time(ways: [Way]) -> Int { ways.sum(way => way.seconds) }
+spec fn sum_of_ways(ways: [Way]) -> Int { ways.sum(way => way.seconds) }
 
 fn direct_way(course: Course, origin: Int, place: Int) -> Way {
   require course.is_place(origin), course.is_place(place)
@@ -182,12 +182,12 @@ fn direct_way(course: Course, origin: Int, place: Int) -> Way {
 fn take_shortcuts(course: Course, punched: ControlSet, origin: Int, edit ways: List<Way>) -> Bool {
   proved require are_ways_from(course, punched, origin, ways)
   claim are_ways_from(course, punched, origin, ways)
-  claim if result { total_time(ways) < total_time(old ways) }
+  claim if result { sum_of_ways(ways) < sum_of_ways(old ways) }
   claim if not result { are_quickest_from(course, punched, origin, ways) }
 
   var has_improved = false
   for via in 0..course.names.size {
-    invariant total_time(ways) + Int(has_improved) <= total_time(old ways)
+    invariant sum_of_ways(ways) + Int(has_improved) <= sum_of_ways(old ways)
 
     if not can_pass(course, punched, via) { continue }
     for place in 0..course.names.size {

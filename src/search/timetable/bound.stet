@@ -13,13 +13,14 @@ pub proof fn Timetable.is_unbeaten(self, set: ControlSet, stops: [Int]) {
 }
 
 // Wherever a runner goes, they're never ahead of the table.
-proof fn never_ahead(times: Timetable, set: ControlSet, stops: [Int]) {
-  spec course = times.course
+proof fn never_ahead(timetable: Timetable, set: ControlSet, stops: [Int]) {
+  spec course = timetable.course
 
   require set < set_count(course), are_places(course, stops), visits_all(stops, set)
   require is_clear(course, set, stops)
 
-  claim times.rows[set][end_of(course.start, stops)] <= running_time(course, course.start, stops)
+  claim timetable.rows[set][end_of(course.start, stops)]
+    <= running_time(course, course.start, stops)
 
   decreases stops.size
 
@@ -27,19 +28,22 @@ proof fn never_ahead(times: Timetable, set: ControlSet, stops: [Int]) {
     earlier = stops[..stops.size - 1]
     via = end_of(course.start, earlier)
     if place < course.values.size and has(set, place) and not earlier.has(place) {
-      never_ahead(times, without(set, place), earlier)
-      no_shortcut(times, without(set, place), via, place)
-      prove is_row(course, times.ways, times.rows[..set], times.rows[set])
+      never_ahead(timetable, without(set, place), earlier)
+      no_shortcut(timetable, without(set, place), via, place)
+      prove is_right_row(course, timetable.ways, timetable.rows[..set], timetable.rows[set])
     } else {
-      never_ahead(times, set, earlier)
-      no_shortcut(times, set, via, place)  // This leg adds no control to the set.
+      never_ahead(timetable, set, earlier)
+      no_shortcut(timetable, set, via, place)  // This leg adds no control to the set.
     }
   }
 }
 
 // One more leg can't improve on the table.
-proof fn no_shortcut(times: Timetable, set: ControlSet, via: Int, place: Int) {
-  require set < set_count(times.course), times.course.is_place(via), times.course.is_place(place)
-  require can_pass(times.course, set, via)
-  claim times.rows[set][place] <= times.rows[set][via] + leg_time(times.course, via, place)
+proof fn no_shortcut(timetable: Timetable, set: ControlSet, via: Int, place: Int) {
+  require set < set_count(timetable.course),
+    timetable.course.is_place(via),
+    timetable.course.is_place(place)
+  require can_pass(timetable.course, set, via)
+  claim timetable.rows[set][place]
+    <= timetable.rows[set][via] + leg_time(timetable.course, via, place)
 }

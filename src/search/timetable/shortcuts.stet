@@ -23,7 +23,7 @@ fn shorten_past_punched(
   loop {
     invariant are_reached(course, rows, row) and is_settled(course, nothing_punched, row)
     invariant every place in 0..course.names.size { row[place] <= (old row)[place] }
-    decreases total_time(course, row)
+    decreases sum_of_row(course, row)
 
     before = row
     for via in 0..course.values.size {
@@ -45,18 +45,18 @@ fn shorten_past_punched(
     }
 
     if row == before { return }
-    proof total_falls(course, before, row)
+    proof sum_falls(course, before, row)
   }
 }
 
-spec fn total_time(course: Course, row: Row) -> Int {
+spec fn sum_of_row(course: Course, row: Row) -> Int {
   range_list(0, course.names.size).sum(place => row[place])
 }
 
-proof fn total_falls(course: Course, before: Row, row: Row) {
+proof fn sum_falls(course: Course, before: Row, row: Row) {
   require row != before, every place in 0..course.names.size { 0 <= row[place] <= before[place] }
   require every place in course.names.size..max_places { row[place] == before[place] }
-  claim 0 <= total_time(course, row) < total_time(course, before)
+  claim 0 <= sum_of_row(course, row) < sum_of_row(course, before)
 }
 
 proof fn shortcut_is_sound(

@@ -33,7 +33,7 @@ fn Timetable.route_to(self, set: ControlSet, place: Int) -> List<Int> {
 // Several may give the same time. They're tried from the last to be listed, so that a loop that's
 // as quick both ways round ends with the later control. Any order would meet the claims, but
 // another would change which route is printed.
-fn Timetable.last_way(self, set: ControlSet, place: Int) -> (Control, Way) {
+fn Timetable.last_way(self, set: ControlSet, place: Int) -> (ControlNumber, Way) {
   proved require set < set_count(@course), @course.is_place(place)
   proved require is_reached(@course, @rows[..set], place, @rows[set][place])
   claim @course.is_control(result.0) and has(set, result.0)
