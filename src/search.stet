@@ -1,4 +1,20 @@
-// Chooses the best route.
+// Chooses the best route. Begin at best_route, the only way into the search. Its claims are in the
+// terms of race.stet, which has the rules of the race.
+//
+// A route's points and punches depend only on which controls it visits. So the search finds the
+// quickest route for every set of controls, and takes the set that nets the most. Each of these
+// modules in search/ builds on the one before:
+//
+// 1. ways finds the quickest way between two places, which may pass others.
+// 2. timetable joins ways into the least time for each set, and can trace a set's route. Nearly all
+//    of the time and memory go here.
+// 3. outcomes turns each set's time into a net score, and takes the route of the best set.
+// 4. closed_controls does that for a smaller course, in which some controls are closed and only
+//    those that score are in the sets.
+//
+// This file asks closed_controls for a best route, and asks again where a control that's worth 0
+// could decide a tie. Last, detours drops any stretch of the route that gains nothing.
+// control_sets has the sets themselves.
 import ./search/closed_controls { avoids, best_avoiding, wins_open_ties }
 import ./course { Course, max_best_seconds }
 import ./search/detours
