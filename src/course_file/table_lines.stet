@@ -79,6 +79,9 @@ fn read_table(lines: [Line], names: [Text]) -> List<List<PlannedLeg>> {
 
   var legs = List<List<PlannedLeg>>()
   for origin, name in names {
+    // Each row goes to its own place.
+    invariant legs.size == origin and every earlier, row in legs { rows.get(earlier) == row }
+
     row = rows.get(origin)
       else fail Mistake { line_number: none, message: "there's no 'from' line for '{name}'" }
     legs.push(row)
