@@ -53,6 +53,25 @@ proof fn skipping_adds_one_leg(course: Course, stops: [Int], first: Int, end: In
     <= finish_time(course, stops) + max_number
 
   race.fewer_punches(course, stops, stops[..first] + stops[end..])
-  prove running_time(course, course.start, stops[..first] + stops[end..])
-    <= running_time(course, course.start, stops) + max_number
+
+  // Both routes have the same first and last stretches, but set off on the last from different
+  // places.
+  race.times_add_up(course, course.start, stops[..first], stops[end..])
+  race.times_add_up(course, course.start, stops[..first], stops[first..end])
+  race.times_add_up(course, course.start, stops[..end], stops[end..])
+  only_first_leg_differs(
+    course,
+    end_of(course.start, stops[..first]),
+    end_of(course.start, stops[..end]),
+    stops[end..],
+  )
+}
+
+proof fn only_first_leg_differs(course: Course, origin: Int, other_origin: Int, stops: [Int]) {
+  claim running_time(course, origin, stops)
+    <= running_time(course, other_origin, stops) + max_number
+
+  if stops.size > 1 {
+    only_first_leg_differs(course, origin, other_origin, stops[..stops.size - 1])
+  }
 }
