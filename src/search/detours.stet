@@ -54,11 +54,14 @@ proof fn skipping_adds_one_leg(course: Course, stops: [Int], first: Int, end: In
 
   race.fewer_punches(course, stops, stops[..first] + stops[end..])
 
-  // Both routes have the same first and last stretches, but set off on the last from different
-  // places.
+  // The shorter route is the first stretch and then the last.
   race.times_add_up(course, course.start, stops[..first], stops[end..])
-  race.times_add_up(course, course.start, stops[..first], stops[first..end])
+
+  // The whole route has the skipped stretch between them.
   race.times_add_up(course, course.start, stops[..end], stops[end..])
+  race.times_add_up(course, course.start, stops[..first], stops[first..end])
+
+  // So the two only set off on the last stretch from different places.
   only_first_leg_differs(
     course,
     end_of(course.start, stops[..first]),
